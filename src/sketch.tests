@@ -1,0 +1,27 @@
+// Lets a test draw its forest: '.' is a clearing, 't' trees, '%' a thicket and '#' rock. Any other
+// character marks a tile in a clearing, which `find` looks up.
+import ./forest { Forest }
+import ./grid { Tile }
+
+pub fn forest_of(picture: Str) -> Forest {
+  rows = picture.lines()
+  var drawn = Forest.filled(rows[0].size, rows.size, :clearing)
+  for tile in drawn.tiles() {
+    match rows[tile.y][tile.x] {
+      't' => drawn.plant(tile, :trees)
+      '%' => drawn.plant(tile, :thicket)
+      '#' => drawn.rocks.add(tile)
+      else => {}
+    }
+  }
+
+  drawn
+}
+
+pub fn find(picture: Str, mark: u8) -> Tile {
+  for y, row in picture.lines() {
+    if row.find(mark) is some(x) { return Tile { x, y } }
+  }
+
+  panic("the picture has no such mark")
+}
