@@ -1,0 +1,100 @@
+// The signal model. A reading depends only on the forest, the beacon, where the listener stands and
+// the antenna's heading, so nothing here is random.
+//
+// The signal travels in straight lines, which rock stops. Every bare face of rock that it reaches
+// scatters a weaker echo, once. The meter shows whichever arrival is loudest through the antenna.
+import ./compass { Degrees }
+import ./forest { Cover, Forest }
+import ./grid { Point, Side, Tile }
+
+pub data Face { rock: Tile, side: Side }
+pub type Source = beacon | echo(Face)
+pub data Arrival { source: Source, direction: Degrees, strength: Strength }
+
+// On the meter's scale. Even the weakest signal moves the needle.
+pub type Strength = Int where 10 <= it <= 100
+
+const bounce_loss = 12
+
+// How much of the signal the leaves over the listener absorb.
+table leaf_loss(cover: Cover) -> Int {
+  :clearing => 0
+  :trees    => 6
+  :thicket  => 12
+}
+
+pub fn Face.middle(self) -> Point { @rock.middle_of(@side) }
+
+fn Face.looks_toward(self, tile: Tile) -> Bool {
+  (tile.x - @rock.x) * @side.dx + (tile.y - @rock.y) * @side.dy > 0
+}
+
+// The signal fades from 100 toward 34. Distance is measured against the size of the forest, so that
+// the meter is as useful in a large one as in a small one.
+fn strength_after(woods: Forest, tenths_of_tiles: Int) -> Int {
+  require tenths_of_tiles >= 0
+  claim 34 <= result <= 100
+
+  half_way = 4 * (woods.width + woods.height)
+  34 + 66 * half_way / (half_way + tenths_of_tiles)
+}
+
+// Whether the signal really can reach the listener from this source, and from this direction.
+pub spec fn is_real(arrival: Arrival, woods: Forest, beacon: Tile, listener: Tile) -> Bool {
+  match arrival.source {
+    :beacon => woods.is_clear(beacon.center(), listener.center())
+      and arrival.direction == compass.direction(listener.center(), beacon.center())
+    :echo(face) => woods.rocks.has(face.rock)
+      and woods.is_clear(beacon.center(), face.middle())
+      and woods.is_clear(face.middle(), listener.center())
+      and arrival.direction == compass.direction(listener.center(), face.middle())
+  }
+}
+
+// Every way that the signal reaches the listener, the direct one first.
+pub fn arrivals(woods: Forest, beacon: Tile, listener: Tile) -> List<Arrival> {
+  require woods.has(listener)
+  claim every arrival in result { is_real(arrival, woods, beacon, listener) }
+  claim if woods.is_clear(beacon.center(), listener.center()) {
+    result.size > 0 and result[0].source is :beacon
+  }
+
+  var found = List<Arrival>()
+  if direct(woods, beacon, listener) is some(arrival) { found.push(arrival) }
+  for rock in woods.rocks {
+    for side in Side.all {
+      if echo(woods, beacon, Face { rock, side }, listener) is some(arrival) { found.push(arrival) }
+    }
+  }
+
+  found
+}
+
+fn direct(woods: Forest, beacon: Tile, listener: Tile) -> Arrival? {
+  require woods.has(listener)
+
+  (from, to) = (beacon.center(), listener.center())
+  if not woods.is_clear(from, to) { return none }
+  Arrival {
+    source: :beacon,
+    direction: compass.direction(to, from),
+    strength: strength_after(woods, grid.distance(from, to)) - leaf_loss(woods.cover(listener)),
+  }
+}
+
+fn echo(woods: Forest, beacon: Tile, face: Face, listener: Tile) -> Arrival? {
+  require woods.has(listener)
+
+  // These are quick, and rule out most faces.
+  if not face.looks_toward(beacon) or not face.looks_toward(listener) { return none }
+  if woods.step(face.rock, face.side) is none { return none }
+
+  (from, bounce, to) = (beacon.center(), face.middle(), listener.center())
+  if not woods.is_clear(from, bounce) or not woods.is_clear(bounce, to) { return none }
+  traveled = grid.distance(from, bounce) + grid.distance(bounce, to)
+  Arrival {
+    source: :echo(face),
+    direction: compass.direction(to, bounce),
+    strength: strength_after(woods, traveled) - bounce_loss - leaf_loss(woods.cover(listener)),
+  }
+}
