@@ -1,0 +1,91 @@
+// The antenna and its meter: what a listener at one spot reads at each heading.
+import ./compass { Degrees, angle_between }
+import ./forest { Cover, Forest }
+import ./grid { Tile }
+import ./radio { Arrival, Source }
+
+pub type Level = Int where 0 <= it <= full_scale
+
+pub const full_scale = 100
+
+// This close, in tenths of a tile, the direct signal swamps the receiver. So the beacon can't be
+// found by following the needle, and the player needs crossed bearings to know where to search.
+const overload_range = 40
+
+// A line that's further than this from the signal, in degrees, isn't a bearing on it.
+pub const aim_tolerance = 20
+
+// Leaves scatter the signal, so it reads the same for this many degrees to each side.
+pub table blur(cover: Cover) -> Int {
+  :clearing => 0
+  :trees    => 8
+  :thicket  => 15
+}
+
+// All that can be heard at one spot.
+pub data Reception { arrivals: List<Arrival>, cover: Cover, is_overloaded: Bool }
+
+pub fn reception_at(woods: Forest, beacon: Tile, listener: Tile) -> Reception {
+  require woods.has(listener)
+  claim result.arrivals == radio.arrivals(woods, beacon, listener)
+  claim result.cover == woods.cover(listener)
+
+  (from, to) = (beacon.center(), listener.center())
+  Reception {
+    arrivals: radio.arrivals(woods, beacon, listener),
+    cover: woods.cover(listener),
+    is_overloaded: grid.distance(from, to) <= overload_range and woods.is_clear(from, to),
+  }
+}
+
+// An arrival loses a point for each degree off the antenna's nose, but a trace always leaks in.
+fn through_antenna(arrival: Arrival, cover: Cover, heading: Degrees) -> Level {
+  off_nose = max(angle_between(heading, arrival.direction) - blur(cover), 0)
+  max(arrival.strength - off_nose, arrival.strength / 8)
+}
+
+fn Reception.loudest(self, heading: Degrees) -> Arrival? {
+  claim (result is none) == @arrivals.is_empty()
+  claim if result is some(chosen) {
+    @arrivals.has(chosen) and every other in @arrivals {
+      through_antenna(other, @cover, heading) <= through_antenna(chosen, @cover, heading)
+    }
+  }
+
+  @arrivals.max_by(arrival => through_antenna(arrival, @cover, heading))
+}
+
+pub fn Reception.level(self, heading: Degrees) -> Level {
+  // The needle moves just when a signal arrives.
+  claim if not @is_overloaded { (result == 0) == @arrivals.is_empty() }
+
+  if @is_overloaded { return full_scale }
+  arrival = @loudest(heading) else return 0
+  through_antenna(arrival, @cover, heading)
+}
+
+// What a bearing at this heading is a bearing on, or none if it points at no signal.
+pub fn Reception.source_along(self, heading: Degrees) -> Source? {
+  claim if result is some(source) {
+    any arrival in @arrivals {
+      arrival.source == source and angle_between(heading, arrival.direction) <= aim_tolerance
+    }
+  }
+
+  arrival = try @loudest(heading)
+  if angle_between(heading, arrival.direction) <= aim_tolerance { arrival.source } else { none }
+}
+
+// A player who finds the loudest heading is pointing at the beacon or at a cliff that echoes it.
+pub proof fn loudest_heading_has_a_source(heard: Reception, heading: Degrees) {
+  require not heard.is_overloaded, not heard.arrivals.is_empty()
+  require every notches in 0..72 { heard.level(notches * compass.notch) <= heard.level(heading) }
+  claim heard.source_along(heading) is not none
+
+  // Otherwise the notch that's nearest to that signal would be louder still.
+  if heard.loudest(heading) is some(arrival) {
+    nearest = (arrival.direction + 2) / 5 % 72
+    prove angle_between(nearest * compass.notch, arrival.direction) <= 2
+    prove heard.level(nearest * compass.notch) >= arrival.strength - 2
+  }
+}
