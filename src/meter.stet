@@ -30,12 +30,16 @@ pub fn reception_at(woods: Forest, beacon: Tile, listener: Tile) -> Reception {
   claim result.arrivals == radio.arrivals(woods, beacon, listener)
   claim result.cover == woods.cover(listener)
 
-  (from, to) = (beacon.center(), listener.center())
   Reception {
     arrivals: radio.arrivals(woods, beacon, listener),
     cover: woods.cover(listener),
-    is_overloaded: grid.distance(from, to) <= overload_range and woods.is_clear(from, to),
+    is_overloaded: is_overloaded(woods, beacon, listener),
   }
+}
+
+pub fn is_overloaded(woods: Forest, beacon: Tile, listener: Tile) -> Bool {
+  (from, to) = (beacon.center(), listener.center())
+  grid.distance(from, to) <= overload_range and woods.is_clear(from, to)
 }
 
 // An arrival loses a point for each degree off the antenna's nose, but a trace always leaks in.

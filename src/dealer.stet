@@ -1,0 +1,121 @@
+// Deals hunts. It draws forests at random, and keeps the first in which it can show a way to win.
+import random { Rng }
+import ./compass
+import ./effort
+import ./forest { Forest }
+import ./grid { Side, Tile }
+import ./landscape { Extent, Landscape }
+import ./meter
+import ./radio
+import ./route
+
+pub type Daylight = Int where 1 <= it <= 24 * 60 * 60
+
+// All that sets one hunt apart. `daylight` is in seconds.
+pub data Course { woods: Forest, start: Tile, beacon: Tile, daylight: Daylight }
+  where woods.is_walkable(start) and woods.is_walkable(beacon)
+
+// A way to win: take a bearing in one clearing, cross it from another, and walk to the beacon.
+pub data Solution { to_first: List<Side>, to_second: List<Side>, to_beacon: List<Side> }
+
+pub data Deal { course: Course, solution: Solution }
+
+// What's left after the solution's walk, in seconds. It's enough for four bearings, each with a
+// full sweep of the antenna, and two searches.
+pub const time_to_spare = 40 * 60
+
+// This depends on the forest's size alone, so that the clock is no clue to where the beacon is.
+fn daylight_for(extent: Extent) -> Daylight {
+  time_to_spare + (extent.width + extent.height) / 5 * 5 * 60
+}
+
+pub fn deal(seed: Int, extent: Extent) -> Deal {
+  claim is_fair(result.course, result.solution)
+
+  var rng = random.new(seed)
+  loop {
+    land = landscape.grow(edit rng, extent)
+    for _ in 0..10 {
+      (start, beacon) =
+        (landscape.any_tile(edit rng, land.woods), landscape.any_tile(edit rng, land.woods))
+      if not land.woods.is_walkable(start) or not land.woods.is_walkable(beacon) { continue }
+
+      course = Course { woods: land.woods, start, beacon, daylight: daylight_for(extent) }
+      if not is_worth_hunting(edit rng, course, land.clearings) { continue }
+      solution = propose_solution(course, land.clearings) else continue
+      if is_fair(course, solution) { return Deal { course, solution } }
+    }
+  }
+}
+
+// Whether the solution can be walked with time to spare, and its two bearings fix the beacon.
+pub fn is_fair(course: Course, solution: Solution) -> Bool {
+  first = route.follow(course.woods, course.start, solution.to_first) else return false
+  second = route.follow(course.woods, first.end, solution.to_second) else return false
+  last = route.follow(course.woods, second.end, solution.to_beacon) else return false
+
+  last.end == course.beacon
+    and first.seconds + second.seconds + last.seconds + time_to_spare <= course.daylight
+    and gives_a_fix(course, first.end, second.end)
+}
+
+// Whether both spots give sharp, true bearings, which cross at a useful angle.
+fn gives_a_fix(course: Course, first: Tile, second: Tile) -> Bool {
+  beacon = course.beacon.center()
+  crossing = compass.angle_between(
+    compass.direction(first.center(), beacon),
+    compass.direction(second.center(), beacon),
+  )
+  30 <= crossing <= 150 and is_good_station(course, first) and is_good_station(course, second)
+}
+
+fn is_good_station(course: Course, spot: Tile) -> Bool {
+  course.woods.cover(spot) == :clearing
+    and is_in_sight(course, spot)
+    and not meter.is_overloaded(course.woods, course.beacon, spot)
+}
+
+fn is_in_sight(course: Course, spot: Tile) -> Bool {
+  course.woods.is_clear(course.beacon.center(), spot.center())
+}
+
+// Chooses the pair of clearings that's nearest as the crow flies. `is_fair` has the last word.
+fn propose_solution(course: Course, clearings: [Tile]) -> Solution? {
+  pairs = clearings.flat_map(first => clearings.map(second => (first, second)))
+  (first, second) = try pairs
+    .filter(((a, b)) => gives_a_fix(course, a, b))
+    .min_by(((a, b)) => { span(course.start, a) + span(a, b) + span(b, course.beacon) })
+
+  Solution {
+    to_first: try route.quickest(course.woods, course.start, first),
+    to_second: try route.quickest(course.woods, first, second),
+    to_beacon: try route.quickest(course.woods, second, course.beacon),
+  }
+}
+
+fn span(from: Tile, to: Tile) -> Int { grid.distance(from.center(), to.center()) }
+
+// The beacon is a good way off, there's something to hear at the start, heading for a clearing
+// usually pays, and echoes fool a listener in a fair share of the forest.
+fn is_worth_hunting(edit rng: Rng, course: Course, clearings: [Tile]) -> Bool {
+  woods = course.woods
+  if span(course.start, course.beacon) < 3 * (woods.width + woods.height) { return false }
+  if 3 * clearings.count(middle => is_in_sight(course, middle)) < 2 * clearings.size {
+    return false
+  }
+
+  if radio.arrivals(woods, course.beacon, course.start).is_empty() { return false }
+
+  var fooled = 0
+  for _ in 0..40 {
+    if hears_only_echoes(course, landscape.any_tile(edit rng, woods)) { fooled += 1 }
+  }
+
+  fooled >= 12
+}
+
+fn hears_only_echoes(course: Course, spot: Tile) -> Bool {
+  course.woods.is_walkable(spot)
+    and not is_in_sight(course, spot)
+    and not radio.arrivals(course.woods, course.beacon, spot).is_empty()
+}
