@@ -1,5 +1,5 @@
 import ./forest { Cover }
-import ./sketch
+import ./sketch { course_of }
 
 const usual = Extent { width: 30, height: 22 }
 
@@ -52,15 +52,6 @@ const open_field = """
   .........
   ........b
   """
-
-fn course_of(picture: Str, daylight: Daylight = 3600) -> Course {
-  Course {
-    woods: sketch.forest_of(picture),
-    start: sketch.find(picture, 'a'),
-    beacon: sketch.find(picture, 'B'),
-    daylight,
-  }
-}
 
 fn steps(count: Size, side: Side) -> List<Side> { List.filled(count, side) }
 

@@ -1,5 +1,6 @@
 // Lets a test draw its forest: '.' is a clearing, 't' trees, '%' a thicket and '#' rock. Any other
 // character marks a tile in a clearing, which `find` looks up.
+import ./dealer
 import ./forest { Forest }
 import ./grid { Tile }
 
@@ -24,4 +25,14 @@ pub fn find(picture: Str, mark: u8) -> Tile {
   }
 
   panic("the picture has no such mark")
+}
+
+// The player starts at 'a', and the beacon is at 'B'.
+pub fn course_of(picture: Str, daylight: dealer.Daylight = 3600) -> dealer.Course {
+  dealer.Course {
+    woods: forest_of(picture),
+    start: find(picture, 'a'),
+    beacon: find(picture, 'B'),
+    daylight,
+  }
 }

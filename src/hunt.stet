@@ -1,0 +1,134 @@
+// One hunt, from the first step until the beacon is found or the light fails.
+import ./compass { Degrees }
+import ./dealer { Course }
+import ./effort
+import ./forest { Forest }
+import ./grid { Side, Tile }
+import ./meter { Level, Reception }
+
+// A search covers the tiles up to this far from the player, including diagonally.
+pub const search_radius = 1
+
+// A turn is in notches, clockwise.
+pub type Action = walk(Side) | turn(i8) | plot | search | give_up
+pub type Status = hunting | found | benighted | gave_up
+pub data Bearing { from: Tile, heading: Degrees }
+
+// `course` is private, since it says where the beacon is.
+pub type Hunt {
+  course: Course,
+  pub readonly status: Status = :hunting,
+  pub readonly position: Tile,
+  pub readonly heading: Degrees = 0,
+  pub readonly seconds_left: Size,
+  pub readonly bearings: List<Bearing> = [],
+  // The headings that the player has listened to since arriving on this tile.
+  pub readonly swept: Set<Degrees> = Set.of([0]),
+  pub readonly visited: Set<Tile>,
+  pub readonly searches: List<Tile> = [],
+}
+  // The player is never in rock or off the map.
+  claim @course.woods.is_walkable(@position)
+  claim @seconds_left <= @course.daylight
+  claim if @status is :hunting { @seconds_left > 0 }
+  claim if @status is :benighted { @seconds_left == 0 }
+
+pub fn Hunt.new(take course: Course) -> Hunt {
+  (position, seconds_left) = (course.start, course.daylight)
+  Hunt { course, position, seconds_left, visited: Set.of([position]) }
+}
+
+pub fn Hunt.woods(self) -> read Forest { @course.woods }
+
+pub fn Hunt.daylight(self) -> Int { @course.daylight }
+
+// Whatever is begun in daylight is finished, so the last search can still win.
+pub fn Hunt.act(edit self, action: Action) {
+  // Nothing moves the beacon or the cliffs, and a hunt that's over stays as it ended.
+  claim identical(@course, old @course)
+  claim if old @status is not :hunting { identical(self, old self) }
+
+  // Daylight never comes back, and the player can't move, listen or search without spending some.
+  claim @seconds_left <= old @seconds_left
+  claim if @position != old @position or @heading != old @heading or @status != old @status {
+    @seconds_left < old @seconds_left or action is :give_up
+  }
+
+  // The player moves one tile at a time, and only by walking.
+  claim if old @status is :hunting and action is :walk(side) {
+    @position == (@course.woods.step(old @position, side) else (old @position))
+  } else {
+    @position == old @position
+  }
+
+  // A bearing records where the player stood and how the antenna pointed, and is never changed.
+  claim @bearings
+    == if old @status is :hunting and action is :plot {
+      old @bearings + [Bearing { from: old @position, heading: old @heading }]
+    } else {
+      old @bearings
+    }
+
+  // The player wins just by searching on the beacon's tile or one of the eight around it.
+  claim if old @status is :hunting {
+    (@status is :found)
+      == (action is :search
+        and -1 <= @position.x - @course.beacon.x <= 1
+        and -1 <= @position.y - @course.beacon.y <= 1)
+  }
+
+  if @status is not :hunting { return }
+  seconds = match action {
+    :walk(side) => {
+      @position = @course.woods.step(@position, side) else return
+      @visited.add(@position)
+      @swept = Set.of([@heading])
+      effort.walking(@course.woods.cover(@position))
+    }
+    :turn(notches) => {
+      @heading = compass.turned(@heading, Int(notches) * compass.notch)
+      @swept.add(@heading)
+      effort.listening
+    }
+    :plot => {
+      @bearings.push(Bearing { from: @position, heading: @heading })
+      effort.plotting
+    }
+    :search => {
+      @searches.push(@position)
+      if @position.is_within(search_radius, @course.beacon) { @status = :found }
+      effort.searching
+    }
+    :give_up => {
+      @status = :gave_up
+      0
+    }
+  }
+
+  @seconds_left = max(@seconds_left - seconds, 0)
+  if @seconds_left == 0 and @status is :hunting { @status = :benighted }
+}
+
+fn Hunt.reception_at(self, spot: Tile) -> Reception {
+  meter.reception_at(@course.woods, @course.beacon, spot)
+}
+
+// What the meter shows now, and what it showed at each heading that was swept from here.
+pub data Readings { now: Level, swept: List<(Degrees, Level)> }
+
+pub fn Hunt.readings(self) -> Readings {
+  claim result.now == meter.reception_at(@course.woods, @course.beacon, @position).level(@heading)
+
+  heard = @reception_at(@position)
+  Readings {
+    now: heard.level(@heading),
+    swept: @swept.map(heading => (heading, heard.level(heading))),
+  }
+}
+
+// Half is for finding the beacon, and half for the share of the daylight that's left.
+pub fn Hunt.score(self) -> Int {
+  claim if @status is :found { 500 <= result <= 1000 } else { result == 0 }
+
+  if @status is :found { 500 + 500 * @seconds_left / @course.daylight } else { 0 }
+}

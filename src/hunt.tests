@@ -1,0 +1,68 @@
+import ./landscape { Extent }
+import ./sketch
+
+const picture = """
+  at%......
+  #.......B
+  """
+
+fn after(actions: [Action], daylight: dealer.Daylight = 3600) -> Hunt {
+  var game = Hunt.new(sketch.course_of(picture, daylight))
+  for action in actions { game.act(action) }
+  game
+}
+
+fn east(count: Size) -> List<Action> { List<Action>.filled(count, :walk(:east)) }
+
+test "each action takes its time" {
+  expect after(east(3)).seconds_left == 3600 - 60 - 150 - 30
+  expect after([:turn(3), :turn(-1)]).seconds_left == 3600 - 20
+  expect after([:plot]).seconds_left == 3600 - 60
+  expect after([:search]).seconds_left == 3600 - 480
+}
+
+test "walking into a cliff or the edge changes nothing" {
+  expect after([:walk(each(:south, :west, :north))]) == after([])
+}
+
+test "the antenna turns both ways, and keeps its heading on a walk" {
+  expect after([:turn(3), :walk(:east)]).heading == 15
+  expect after([:turn(-1)]).heading == 355
+}
+
+test "the sweep shows only what was heard from this tile" {
+  swept = after([:walk(:east), :turn(18), :turn(2), :turn(-2)]).readings()
+  expect swept == Readings { now: 53, swept: [(0, 6), (90, 53), (100, 53)] }
+  expect after([:turn(18), :turn(2), :walk(:east)]).readings().swept == [(100, 53)]
+}
+
+test "a search finds the beacon from the next tile, and walking over it doesn't" {
+  expect after(east(6) + [:search]).status == :hunting
+  expect after(east(7) + [:search]).status == :found
+  expect after(east(8) + [:walk(:south)]).status == :hunting
+}
+
+test "night ends the hunt, but a search that's begun in daylight counts" {
+  expect after(east(7) + [:search], daylight: 360).status == :benighted
+  expect after(east(7) + [:search], daylight: 361).status == :found
+}
+
+test "a quicker find scores more" {
+  expect after(east(7) + [:search]).score() == 883
+  expect after(east(7) + [:search], daylight: 361).score() == 500
+  expect after([:give_up]).score() == 0
+}
+
+test "the dealer's solution wins, with two of the slowest sweeps on the way" (seed: Int) {
+  dealer.Deal { course, solution } = dealer.deal(seed, Extent { width: 30, height: 22 })
+  var game = Hunt.new(course)
+  for leg in [solution.to_first, solution.to_second] {
+    for side in leg { game.act(:walk(side)) }
+    for _ in 0..72 { game.act(:turn(1)) }
+    game.act(:plot)
+  }
+
+  for side in solution.to_beacon { game.act(:walk(side)) }
+  game.act(:search)
+  expect game.status == :found and game.seconds_left > 0
+}
