@@ -1,0 +1,70 @@
+// Draws the map. A tile is two cells wide, which makes it about square, so angles look true.
+import splitmix
+import extra/tui { Frame }
+import ./compass { Degrees }
+import ./forest { Cover, Forest }
+import ./grid { Tile }
+import ./hunt { Hunt }
+import ./palette
+import ./picture { Percent, Picture, Rgb }
+
+// A tile shows one of its terrain's `looks`, and a legend shows the first.
+pub table Terrain | looks: [Str; 4]          | ink: Rgb           | paper: Rgb {
+  clearing        | [", ", "  ", "  ", " ."] | Rgb(140, 170, 85)  | Rgb(78, 108, 50)
+  trees           | ["♣ ", " ♣", "♠ ", "  "] | Rgb(52, 120, 66)   | Rgb(26, 62, 38)
+  thicket         | ["♠♣", "♣♠", "♠♠", "♣♣"] | Rgb(34, 88, 62)    | Rgb(10, 32, 26)
+  cliff           | ["▲▲", "▲▴", "▴▲", "▲▲"] | Rgb(185, 178, 165) | Rgb(118, 110, 102)
+}
+
+table terrain_under(cover: Cover) -> Terrain {
+  :clearing => :clearing
+  :trees    => :trees
+  :thicket  => :thicket
+}
+
+fn terrain_at(woods: Forest, tile: Tile) -> Terrain {
+  if woods.rocks.has(tile) { :cliff } else { terrain_under(woods.cover(tile)) }
+}
+
+// `gloom` says how far to fade a tile toward night.
+fn land(woods: Forest, gloom: fn(Tile) -> Percent) -> Picture {
+  var sheet = Picture(2 * woods.width, woods.height, palette.night)
+  for tile in woods.tiles() {
+    terrain = terrain_at(woods, tile)
+    look = terrain.looks[Int(splitmix.mix(u64(woods.number_of(tile))) % 4)]
+    (ink, paper) = (
+      terrain.ink.blend(palette.night, gloom(tile)),
+      terrain.paper.blend(palette.night, gloom(tile)),
+    )
+    sheet.write(2 * tile.x, tile.y, look, ink, paper, is_solid: terrain is :cliff)
+  }
+
+  sheet
+}
+
+// The light fades over the second half of the hunt, in steps, since each one redraws every cell.
+fn dusk(game: Hunt) -> Percent { max(5 - 10 * game.seconds_left / game.daylight(), 0) * 10 }
+
+fn arrow(heading: Degrees) -> Str {
+  ["↑", "↗", "→", "↘", "↓", "↙", "←", "↖"][(heading + 22) / 45 % 8]
+}
+
+fn mark(edit sheet: Picture, tile: Tile, text: Str, paper: Rgb) {
+  sheet.write(2 * tile.x, tile.y, text, palette.night, paper, is_solid: true)
+}
+
+pub fn during_hunt(game: Hunt) -> Picture {
+  var sheet = land(game.woods(), _ => dusk(game))
+  mark(edit sheet, game.position, "@{arrow(game.heading)}", palette.white)
+  sheet
+}
+
+// A map that fits is centered. One that doesn't is scrolled to keep `focus` in view.
+pub fn show(sheet: Picture, focus: Tile, edit frame: Frame) {
+  left = offset(sheet.columns, frame.columns, 2 * focus.x + 1)
+  sheet.copy_to(edit frame, left, offset(sheet.rows, frame.rows, focus.y))
+}
+
+fn offset(size: Int, room: Int, focus: Int) -> Int {
+  if size <= room { (room - size) / 2 } else { (room / 2 - focus).clamp(room - size, 0) }
+}

@@ -1,0 +1,66 @@
+// A sheet of terminal cells to draw on, in layers, before it's copied to the screen.
+import extra/tui { Frame, Style }
+
+pub data Rgb { red: u8, green: u8, blue: u8 }
+
+pub fn Rgb.new(red: u8, green: u8, blue: u8) -> Rgb { Rgb { red, green, blue } }
+
+pub type Percent = Int where 0 <= it <= 100
+
+pub fn Rgb.blend(self, other: Rgb, share: Percent) -> Rgb {
+  Rgb(mix(@red, other.red, share), mix(@green, other.green, share), mix(@blue, other.blue, share))
+}
+
+fn mix(from: u8, to: u8, share: Percent) -> u8 {
+  u8((Int(from) * (100 - share) + Int(to) * share) / 100)
+}
+
+pub fn Rgb.color(self) -> tui.Color { :rgb(@red, @green, @blue) }
+
+// A solid cell is drawn in reverse video, so that it stands out on a terminal with no colors.
+pub data Cell { glyph: Char = ' ', ink: Rgb, paper: Rgb, is_solid: Bool = false }
+
+fn Cell.style(self) -> Style {
+  if @is_solid {
+    return Style { color: @paper.color(), background: @ink.color(), reverse: true }
+  }
+
+  Style { color: @ink.color(), background: @paper.color() }
+}
+
+pub type Picture { pub readonly columns: Size, pub readonly rows: Size, cells: List<Cell> }
+
+pub fn Picture.new(columns: Size, rows: Size, paper: Rgb) -> Picture {
+  Picture { columns, rows, cells: List.filled(columns * rows, Cell { ink: paper, paper }) }
+}
+
+pub fn Picture.cell(self, column: Int, row: Int) -> edit Cell? {
+  if 0 <= column < @columns and 0 <= row < @rows { @cells[row * @columns + column] } else { none }
+}
+
+// Each character takes one cell, and whatever falls outside the picture is left out. Without
+// `paper`, the text goes on the background that's already there.
+pub fn Picture.write(
+  edit self,
+  column: Int,
+  row: Int,
+  text: Str,
+  ink: Rgb,
+  paper: Rgb? = none,
+  is_solid: Bool = false,
+) {
+  for offset, glyph in text.char_list() {
+    edit cell = @cell(column + offset, row) else continue
+    cell = Cell { glyph, ink, paper: paper else cell.paper, is_solid }
+  }
+}
+
+// Puts the top left corner at this cell of the frame, which may be outside it.
+pub fn Picture.copy_to(self, edit frame: Frame, left: Int, top: Int) {
+  for row in max(0, -top)..min(@rows, frame.rows - top) {
+    for column in max(0, -left)..min(@columns, frame.columns - left) {
+      cell = @cells[row * @columns + column]
+      frame.put(left + column, top + row, "{cell.glyph}", cell.style())
+    }
+  }
+}
