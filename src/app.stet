@@ -1,4 +1,5 @@
 // The state of the interface, and what the player can do to it. It knows nothing about the screen.
+import ./compass
 import ./dealer
 import ./hunt { Action, Hunt }
 import ./landscape { Extent }
@@ -27,6 +28,7 @@ fn notice_for(game: Hunt, action: Action) -> Text {
       is_cliff = game.position.neighbor(side) is some(tile) and game.woods().has(tile)
       if is_cliff { "The cliff is too steep to climb." } else { "That's the edge of the forest." }
     }
+    :plot => "Bearing {game.bearings.size + 1} is plotted at {compass.label(game.heading)}. Cross it from somewhere else."
     else => ""
   }
 }

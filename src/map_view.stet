@@ -4,9 +4,9 @@ import extra/tui { Frame }
 import ./compass { Degrees }
 import ./forest { Cover, Forest }
 import ./grid { Tile }
-import ./hunt { Hunt }
+import ./hunt { Bearing, Hunt }
 import ./palette
-import ./picture { Percent, Picture, Rgb }
+import ./picture { Dot, Percent, Picture, Rgb }
 
 // A tile shows one of its terrain's `looks`, and a legend shows the first.
 pub table Terrain | looks: [Str; 4]          | ink: Rgb           | paper: Rgb {
@@ -53,8 +53,33 @@ fn mark(edit sheet: Picture, tile: Tile, text: Str, paper: Rgb) {
   sheet.write(2 * tile.x, tile.y, text, palette.night, paper, is_solid: true)
 }
 
+// A bearing's number, in the two cells of a tile.
+fn number_tag(index: Size) -> Text { ((index + 1) % 100).zero_pad(2) }
+
+// A tile is 4 dots square, and so half a tile is 2.
+fn dot_at(point: grid.Point) -> Dot { Dot { x: 2 * point.x + 2, y: 2 * point.y + 2 } }
+
+// The line runs to the edge of the map, since the player can't know how far off its source is.
+fn plot(edit sheet: Picture, bearing: Bearing, ink: Rgb) {
+  past_any_edge = 2 * sheet.columns + 4 * sheet.rows
+  for dot in picture.ray(dot_at(bearing.from.center()), bearing.heading, past_any_edge) {
+    sheet.put_dot(dot, ink)
+  }
+}
+
+const antenna_dots = 12
+
 pub fn during_hunt(game: Hunt) -> Picture {
   var sheet = land(game.woods(), _ => dusk(game))
+  for bearing in game.bearings { plot(edit sheet, bearing, palette.amber) }
+  for dot in picture.ray(dot_at(game.position.center()), game.heading, antenna_dots) {
+    sheet.put_dot(dot, palette.white)
+  }
+
+  for index, bearing in game.bearings {
+    mark(edit sheet, bearing.from, number_tag(index), palette.amber)
+  }
+
   mark(edit sheet, game.position, "@{arrow(game.heading)}", palette.white)
   sheet
 }

@@ -1,5 +1,6 @@
 // A sheet of terminal cells to draw on, in layers, before it's copied to the screen.
 import extra/tui { Frame, Style }
+import ./compass { Degrees }
 
 pub data Rgb { red: u8, green: u8, blue: u8 }
 
@@ -54,6 +55,34 @@ pub fn Picture.write(
     cell = Cell { glyph, ink, paper: paper else cell.paper, is_solid }
   }
 }
+
+// Lines are drawn in braille, which divides a cell into 2 by 4 dots that are about square.
+pub data Dot { x: Int, y: Int }
+
+const blank_braille = 0x2800
+const braille_bits = [[0x01, 0x08], [0x02, 0x10], [0x04, 0x20], [0x40, 0x80]]
+
+// Dots that share a cell are all kept, in the ink of the last.
+pub fn Picture.put_dot(edit self, dot: Dot, ink: Rgb) {
+  edit cell = @cell(dot.x.floor_div(2), dot.y.floor_div(4)) else return
+  before = if cell.glyph is '\u{2800}'..='⣿' { Int(cell.glyph) } else { blank_braille }
+  code = before | braille_bits[dot.y.floor_mod(4)][dot.x.floor_mod(2)]
+  cell.glyph = Char.of(u32(code)) else panic("every braille pattern is a character")
+  cell.ink = ink
+}
+
+// The dots of an unbroken line that's about `length` dots long. It starts at the top left corner of
+// `from`, since the middle of a tile is where four dots meet.
+pub fn ray(from: Dot, heading: Degrees, length: Int) -> List<Dot> {
+  (east, south) = compass.unit_step(heading)
+  stride = 1.0 / max(east.abs(), south.abs())
+  List.filled_by(whole_dots(F64(length) / stride), steps => {
+    along = (F64(steps) + 0.5) * stride
+    Dot { x: from.x + whole_dots(along * east), y: from.y + whole_dots(along * south) }
+  })
+}
+
+fn whole_dots(length: F64) -> Int { length.floor().to_int() else panic("a length is finite") }
 
 // Puts the top left corner at this cell of the frame, which may be outside it.
 pub fn Picture.copy_to(self, edit frame: Frame, left: Int, top: Int) {

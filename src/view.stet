@@ -26,6 +26,11 @@ const action_keys: List<(Key, Action)> = [
   (:char('l'), :walk(:east)),
   (:char('j'), :walk(:south)),
   (:char('h'), :walk(:west)),
+  (:char('a'), :turn(-3)),
+  (:char('d'), :turn(3)),
+  (:char('A'), :turn(-1)),
+  (:char('D'), :turn(1)),
+  (:char(' '), :plot),
 ]
 
 // This runs again after every key, so the state changes only inside `if ui.is_pressed(…)`.
@@ -33,7 +38,7 @@ pub fn show(edit state: App) {
   game = state.game
   ui.canvas((edit frame) => map_view.show(map_view.during_hunt(game), game.position, edit frame))
   ui.label(state.notice, style: Style { bold: true })
-  ui.label("←↑↓→ walk  q quit", style: Style { dim: true })
+  ui.label("←↑↓→ walk  a/d turn  A/D fine  Space plot  q quit", style: Style { dim: true })
 
   for (key, action) in action_keys {
     if ui.is_pressed(key) { state.act(action) }

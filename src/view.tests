@@ -62,6 +62,12 @@ test "the map shows the player beside the cliff that stopped them" {
   expect screen_after(left.repeat(4)).contains("edge of the forest")
 }
 
+test "a and d turn the antenna by 15 degrees, and by 5 with Shift" {
+  var player = Player()
+  expect player.press("dddDA ").contains("Bearing 1 is plotted at 045°")
+  expect player.press("aaaaA ").contains("Bearing 2 is plotted at 340°")
+}
+
 test "the map follows the player on a terminal that's too small for it" {
   var player = Player(size: (30, 8))
   for key in ("j".repeat(11) + "l".repeat(20)).chars { expect player.press("{key}").contains("@") }
