@@ -16,7 +16,7 @@ pub table Terrain | looks: [Str; 4]          | ink: Rgb           | paper: Rgb {
   cliff           | ["▲▲", "▲▴", "▴▲", "▲▲"] | Rgb(185, 178, 165) | Rgb(118, 110, 102)
 }
 
-table terrain_under(cover: Cover) -> Terrain {
+pub table terrain_under(cover: Cover) -> Terrain {
   :clearing => :clearing
   :trees    => :trees
   :thicket  => :thicket

@@ -68,6 +68,26 @@ test "a and d turn the antenna by 15 degrees, and by 5 with Shift" {
   expect player.press("aaaaA ").contains("Bearing 2 is plotted at 340°")
 }
 
+test "the panel shows the meter, and the daylight that listening uses" {
+  var player = Player()
+  start = player.press("")
+  expect start.contains("Daylight   1:00:00") and start.contains("Antenna       000°")
+
+  echo = player.press("dddd")
+  expect echo.contains("Daylight   0:59:20") and echo.contains("Antenna       060°")
+  expect echo.contains("Signal          {player.state.game.readings().now}")
+  peak = player.state.game.readings().now
+  expect peak > 40 and player.press("dddd").contains("Loudest here    {peak}")
+}
+
+test "the panel says what the ground does to the signal" {
+  expect screen_after("").contains("Open ground: sharp")
+  expect screen_after("j".repeat(9)).contains("Trees: blurred")
+  expect screen_after("jj" + "l".repeat(14)).contains("Pinned: very close")
+  var shaded = Player("a.#..B")
+  expect shaded.press("").contains("Silent: in shadow")
+}
+
 test "the map follows the player on a terminal that's too small for it" {
   var player = Player(size: (30, 8))
   for key in ("j".repeat(11) + "l".repeat(20)).chars { expect player.press("{key}").contains("@") }

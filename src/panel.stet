@@ -1,0 +1,98 @@
+// The instruments beside the map: the daylight, the antenna's dial, the meter and a legend.
+import ./compass { Degrees }
+import ./effort
+import ./forest { Cover }
+import ./hunt { Hunt, Readings }
+import ./map_view { Terrain }
+import ./meter
+import ./palette
+import ./picture { Dot, Picture, Rgb }
+
+pub const columns = 20
+
+// A blank column is left on each side.
+const inner = columns - 2
+
+// The legend comes last, since a short terminal cuts it off.
+pub fn during_hunt(game: Hunt, rows: Size) -> Picture {
+  var sheet = Picture(columns, rows, palette.casing)
+  light = if 5 * game.seconds_left <= game.daylight() { palette.red } else { palette.amber }
+  entry(edit sheet, 0, "Daylight", clock(game.seconds_left), light)
+  bar(edit sheet, 1, game.seconds_left, game.daylight(), light)
+
+  readings = game.readings()
+  dial(edit sheet, 3, game.heading, readings)
+  entry(edit sheet, 12, "Antenna", compass.label(game.heading), palette.white)
+
+  needle = if readings.now == meter.full_scale { palette.red } else { palette.green }
+  entry(edit sheet, 13, "Signal", "{readings.now}", needle)
+  bar(edit sheet, 14, readings.now, meter.full_scale, needle)
+  loudest = readings.swept.map(((_, level)) => level).max() else readings.now
+  entry(edit sheet, 15, "Loudest here", "{loudest}", palette.text)
+  sheet.write(1, 16, conditions(readings.now, game.woods().cover(game.position)), palette.text)
+
+  for index, cover in Cover.all {
+    legend(edit sheet, 18 + index, map_view.terrain_under(cover), "{effort.walking(cover)}s")
+  }
+
+  legend(edit sheet, 21, :cliff, "echoes")
+  sheet
+}
+
+table conditions(level: meter.Level, cover: Cover) -> Str {
+  0   | _         => "Silent: in shadow"
+  100 | _         => "Pinned: very close"
+  _   | :clearing => "Open ground: sharp"
+  _   | :trees    => "Trees: blurred"
+  _   | :thicket  => "Thicket: smeared"
+}
+
+fn clock(seconds: Int) -> Text {
+  "{seconds / 3600}:{(seconds / 60 % 60).zero_pad(2)}:{(seconds % 60).zero_pad(2)}"
+}
+
+fn entry(edit sheet: Picture, row: Int, name: Str, value: Str, ink: Rgb) {
+  sheet.write(1, row, name, palette.muted)
+  sheet.write(1 + inner - value.char_count(), row, value, ink)
+}
+
+// Drawn to the next eighth of a cell, so that it's empty only at 0.
+fn bar(edit sheet: Picture, row: Int, value: Int, full: Int, ink: Rgb) {
+  eighths = (8 * inner * value).ceil_div(full)
+  filled = "█".repeat(eighths / 8) + ["", "▏", "▎", "▍", "▌", "▋", "▊", "▉"][eighths % 8]
+  sheet.write(1, row, filled.pad_end(inner), ink, palette.faint)
+}
+
+const dial_radius = 16
+
+// A polar chart, north up. Each heading that's been swept has a spoke as long as its reading, so
+// the signal's lobes point the same way as on the map.
+fn dial(edit sheet: Picture, top: Int, heading: Degrees, readings: Readings) {
+  hub = Dot { x: columns, y: 4 * top + 18 }
+  for degrees in 0..360 by 15 {
+    if picture.ray(hub, degrees, dial_radius + 1).last() is some(dot) {
+      sheet.put_dot(dot, palette.faint)
+    }
+  }
+
+  for (swept, level) in readings.swept {
+    for dot in picture.ray(hub, swept, spoke_length(level)) { sheet.put_dot(dot, palette.green) }
+  }
+
+  // Only the needle's tip is drawn, so that it doesn't hide the spokes.
+  for dot in picture.ray(hub, heading, dial_radius + 2).last_items(4) {
+    sheet.put_dot(dot, palette.white)
+  }
+
+  sheet.write(columns / 2, top - 1, "N", palette.muted)
+  sheet.write(0, top + 4, "W", palette.muted)
+  sheet.write(columns - 1, top + 4, "E", palette.muted)
+}
+
+// Only a pinned meter reads much above 80, so that's the rim.
+fn spoke_length(level: meter.Level) -> Int { min(level, 80) * dial_radius / 80 }
+
+fn legend(edit sheet: Picture, row: Int, terrain: Terrain, note: Str) {
+  entry(edit sheet, row, "   {terrain.name}", note, palette.muted)
+  sheet.write(1, row, terrain.looks[0], terrain.ink, terrain.paper, is_solid: terrain is :cliff)
+}
