@@ -5,6 +5,7 @@ import ./effort
 import ./forest { Forest }
 import ./grid { Side, Tile }
 import ./meter { Level, Reception }
+import ./radio { Source }
 
 // A search covers the tiles up to this far from the player, including diagonally.
 pub const search_radius = 1
@@ -124,6 +125,65 @@ pub fn Hunt.readings(self) -> Readings {
     now: heard.level(@heading),
     swept: @swept.map(heading => (heading, heard.level(heading))),
   }
+}
+
+// What a bearing was a bearing on. It has no source if it was a stray, which pointed at no signal.
+pub data Verdict { bearing: Bearing, source: Source? }
+
+// `shadow` has the tiles that cliffs hid from the beacon.
+pub data Debrief { beacon: Tile, verdicts: List<Verdict>, shadow: Set<Tile> }
+
+// This is the only way to learn where the beacon is.
+pub fn Hunt.debrief(self) -> Debrief? {
+  claim (result is none) == (@status is :hunting)
+  claim if result is some(truth) {
+    truth.beacon == @course.beacon
+      and truth.verdicts.size == @bearings.size
+      and every i, verdict in truth.verdicts {
+        verdict.bearing == @bearings[i] and is_truthful(verdict, @course.woods, @course.beacon)
+      }
+  }
+
+  if @status is :hunting { return none }
+  (woods, beacon) = (@course.woods, @course.beacon)
+  Debrief {
+    beacon,
+    verdicts: @bearings.map(bearing => judge(bearing, woods, beacon)),
+    shadow: Set.of(
+      woods.tiles().filter(tile => not woods.is_clear(beacon.center(), tile.center()))
+    ),
+  }
+}
+
+fn judge(bearing: Bearing, woods: Forest, beacon: Tile) -> Verdict {
+  require woods.has(bearing.from)
+  claim result.bearing == bearing and is_truthful(result, woods, beacon)
+  claim result.source
+    == meter.reception_at(woods, beacon, bearing.from).source_along(bearing.heading)
+
+  Verdict {
+    bearing,
+    source: meter.reception_at(woods, beacon, bearing.from).source_along(bearing.heading),
+  }
+}
+
+// A line that's called true points at a beacon that was in sight. One that's called an echo points
+// at a real cliff, which was in sight of both the beacon and the player.
+spec fn is_truthful(verdict: Verdict, woods: Forest, beacon: Tile) -> Bool {
+  from = verdict.bearing.from.center()
+  match verdict.source {
+    none => true
+    some(:beacon) =>
+      woods.is_clear(beacon.center(), from) and points_at(verdict.bearing, beacon.center())
+    some(:echo(face)) => woods.rocks.has(face.rock)
+      and woods.is_clear(beacon.center(), face.middle())
+      and woods.is_clear(face.middle(), from)
+      and points_at(verdict.bearing, face.middle())
+  }
+}
+
+spec fn points_at(bearing: Bearing, target: grid.Point) -> Bool {
+  compass.angle_between(bearing.heading, compass.direction(bearing.from.center(), target)) <= 20
 }
 
 // Half is for finding the beacon, and half for the share of the daylight that's left.

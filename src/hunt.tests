@@ -66,3 +66,54 @@ test "the dealer's solution wins, with two of the slowest sweeps on the way" (se
   game.act(:search)
   expect game.status == :found and game.seconds_left > 0
 }
+
+test "there's no debrief until the hunt is over" {
+  expect after([:plot, :search]).debrief() is none
+  expect after([:give_up]).debrief()?.beacon == Tile { x: 8, y: 1 }
+}
+
+test "the debrief tells an echo, a stray and a true bearing apart" {
+  var game = Hunt.new(sketch.course_of("""
+    ......#......
+    .............
+    .............
+    a.....#.....B
+    .............
+    .............
+    """))
+  actions: List<Action> = [
+    :turn(13),
+    :plot,
+    :turn(23),
+    :plot,
+    :walk(:south),
+    :walk(:south),
+    :turn(-20),
+    :plot,
+    :give_up,
+  ]
+  for action in actions { game.act(action) }
+
+  truth = game.debrief() else panic("it's over")
+  expect truth.verdicts.map(verdict => verdict.bearing.heading) == [65, 180, 80]
+  expect truth.verdicts[0].source == :echo(radio.Face { rock: Tile { x: 6, y: 0 }, side: :south })
+  expect truth.verdicts[1].source is none
+  expect truth.verdicts[2].source == :beacon
+  expect truth.shadow.has(Tile { x: 0, y: 3 }) and not truth.shadow.has(Tile { x: 0, y: 5 })
+}
+
+test "all over a dealt forest, the loudest direction is the beacon unless a cliff hides it" {
+  course = dealer.deal(each(0..6), Extent { width: 30, height: 22 }).course
+  for spot in course.woods.tiles().filter(tile => course.woods.is_walkable(tile)) {
+    heard = meter.reception_at(course.woods, course.beacon, spot)
+    if heard.is_overloaded or heard.arrivals.is_empty() { continue }
+
+    is_in_sight = course.woods.is_clear(course.beacon.center(), spot.center())
+    levels = List.filled_by(72, notches => heard.level(5 * notches))
+    for notches, level in levels {
+      if level != levels.max() { continue }
+      source = heard.source_along(5 * notches) else panic("a peak has a source")
+      expect (source is :beacon) == is_in_sight
+    }
+  }
+}
