@@ -1,7 +1,7 @@
 // The state of the interface, and what the player can do to it. It knows nothing about the screen.
 import ./compass
 import ./dealer
-import ./hunt { Action, Hunt }
+import ./hunt { Action, Debrief, Hunt }
 import ./landscape { Extent }
 
 // Seeds are short enough to read out to a friend.
@@ -10,7 +10,11 @@ pub const seed_count = 1_000_000
 pub type Seed = Int where 0 <= it < seed_count
 
 // `notice` is about the last action, and the next one replaces it.
-pub data App { seed: Seed, game: Hunt, notice: Text = "" }
+pub data App { seed: Seed, game: Hunt, notice: Text = "", review: Review? = none }
+
+// Once the hunt is over, the player steps through its bearings. The debrief is kept because it's
+// too slow to work out for every frame.
+pub data Review { truth: Debrief, selected: Size }
 
 pub fn App.new(seed: Seed, extent: Extent) -> App {
   App { seed, game: Hunt(dealer.deal(seed, extent).course) }
@@ -19,6 +23,22 @@ pub fn App.new(seed: Seed, extent: Extent) -> App {
 pub fn App.act(edit self, action: Action) {
   @notice = notice_for(@game, action)
   @game.act(action)
+  truth = @game.debrief() else return
+  first_echo = truth.verdicts.find_where(verdict => verdict.source is some(:echo(_)))
+  @review = Review { truth, selected: first_echo else 0 }
+}
+
+pub fn Review.move_selection(edit self, by: Int) {
+  if not @truth.verdicts.is_empty() { @selected = (@selected + by).floor_mod(@truth.verdicts.size) }
+}
+
+pub fn Review.explanation(self) -> Text {
+  verdict = @truth.verdicts.get(@selected) else return "You plotted no bearings."
+  "Bearing {@selected + 1} " + match verdict.source {
+    some(:beacon) => "was true: the signal came straight from the beacon."
+    some(:echo(_)) => "was an echo: the signal bounced off the marked cliff."
+    none => "was a stray: it didn't point along the signal on the meter."
+  }
 }
 
 // What to tell the player about an action that they're about to take, if the hunt then goes on.
@@ -29,6 +49,7 @@ fn notice_for(game: Hunt, action: Action) -> Text {
       if is_cliff { "The cliff is too steep to climb." } else { "That's the edge of the forest." }
     }
     :plot => "Bearing {game.bearings.size + 1} is plotted at {compass.label(game.heading)}. Cross it from somewhere else."
+    :search => "You search the ground all around you. The beacon isn't here."
     else => ""
   }
 }

@@ -4,8 +4,9 @@ import extra/tui { Frame }
 import ./compass { Degrees }
 import ./forest { Cover, Forest }
 import ./grid { Tile }
-import ./hunt { Bearing, Hunt }
+import ./hunt { Bearing, Debrief, Hunt }
 import ./palette
+import ./radio
 import ./picture { Dot, Percent, Picture, Rgb }
 
 // A tile shows one of its terrain's `looks`, and a legend shows the first.
@@ -69,8 +70,27 @@ fn plot(edit sheet: Picture, bearing: Bearing, ink: Rgb) {
 
 const antenna_dots = 12
 
+// The player's trail, and the ground that they've searched.
+fn tracks(edit sheet: Picture, game: Hunt) {
+  for tile in game.visited {
+    for half in 0..2 { sheet.tint(2 * tile.x + half, tile.y, palette.sand, 20) }
+  }
+
+  reach = hunt.search_radius
+  for spot in game.searches {
+    for y in spot.y - reach..=spot.y + reach {
+      for x in spot.x - reach..=spot.x + reach {
+        if grid.tile_at(x, y) is some(tile) and game.woods().is_walkable(tile) {
+          sheet.write(2 * x, y, "××", palette.sand)
+        }
+      }
+    }
+  }
+}
+
 pub fn during_hunt(game: Hunt) -> Picture {
   var sheet = land(game.woods(), _ => dusk(game))
+  tracks(edit sheet, game)
   for bearing in game.bearings { plot(edit sheet, bearing, palette.amber) }
   for dot in picture.ray(dot_at(game.position.center()), game.heading, antenna_dots) {
     sheet.put_dot(dot, palette.white)
@@ -82,6 +102,49 @@ pub fn during_hunt(game: Hunt) -> Picture {
 
   mark(edit sheet, game.position, "@{arrow(game.heading)}", palette.white)
   sheet
+}
+
+pub table verdict_ink(source: radio.Source?) -> Rgb {
+  some(:beacon)  => palette.green
+  some(:echo(_)) => palette.red
+  none           => palette.muted
+}
+
+// Shows the beacon, darkens the ground that it couldn't reach, and colors each line by its verdict.
+// The selected bearing is the brightest, and if it's an echo, it's traced back to the beacon.
+pub fn revealed(game: Hunt, truth: Debrief, selected: Size) -> Picture {
+  var sheet = land(game.woods(), tile => {
+    if truth.shadow.has(tile) and game.woods().is_walkable(tile) { 60 } else { 0 }
+  })
+
+  tracks(edit sheet, game)
+  for verdict in truth.verdicts {
+    plot(edit sheet, verdict.bearing, verdict_ink(verdict.source).blend(palette.night, 30))
+  }
+
+  if truth.verdicts.get(selected) is some(verdict) {
+    if verdict.source is some(:echo(face)) {
+      join(edit sheet, truth.beacon.center(), face.middle())
+    }
+
+    plot(edit sheet, verdict.bearing, verdict_ink(verdict.source))
+  }
+
+  mark(edit sheet, game.position, "@ ", palette.white)
+  for index, verdict in truth.verdicts {
+    mark(edit sheet, verdict.bearing.from, number_tag(index), verdict_ink(verdict.source))
+    if verdict.source is some(:echo(face)) { mark(edit sheet, face.rock, "))", palette.red) }
+  }
+
+  mark(edit sheet, truth.beacon, "◆◆", palette.pink)
+  sheet
+}
+
+fn join(edit sheet: Picture, from: grid.Point, to: grid.Point) {
+  length = grid.distance(from, to) * 4 / 10
+  for dot in picture.ray(dot_at(from), compass.direction(from, to), length) {
+    sheet.put_dot(dot, palette.pink)
+  }
 }
 
 // A map that fits is centered. One that doesn't is scrolled to keep `focus` in view.

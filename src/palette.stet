@@ -9,4 +9,6 @@ pub const muted = Rgb(135, 140, 145)
 pub const faint = Rgb(70, 75, 82)
 pub const amber = Rgb(255, 205, 80)
 pub const green = Rgb(120, 255, 170)
+pub const pink = Rgb(255, 130, 255)
+pub const sand = Rgb(215, 185, 130)
 pub const red = Rgb(255, 105, 95)

@@ -2,10 +2,11 @@
 import ./compass { Degrees }
 import ./effort
 import ./forest { Cover }
-import ./hunt { Hunt, Readings }
+import ./hunt { Debrief, Hunt, Readings }
 import ./map_view { Terrain }
 import ./meter
 import ./palette
+import ./radio
 import ./picture { Dot, Picture, Rgb }
 
 pub const columns = 20
@@ -28,7 +29,7 @@ pub fn during_hunt(game: Hunt, rows: Size) -> Picture {
   entry(edit sheet, 13, "Signal", "{readings.now}", needle)
   bar(edit sheet, 14, readings.now, meter.full_scale, needle)
   loudest = readings.swept.map(((_, level)) => level).max() else readings.now
-  entry(edit sheet, 15, "Loudest here", "{loudest}", palette.text)
+  entry(edit sheet, 15, "Best so far", "{loudest}", palette.text)
   sheet.write(1, 16, conditions(readings.now, game.woods().cover(game.position)), palette.text)
 
   for index, cover in Cover.all {
@@ -37,6 +38,49 @@ pub fn during_hunt(game: Hunt, rows: Size) -> Picture {
 
   legend(edit sheet, 21, :cliff, "echoes")
   sheet
+}
+
+// The result, and as many of the bearings as fit, scrolled to the one that's selected.
+pub fn revealed(game: Hunt, truth: Debrief, selected: Size, seed: Int, rows: Size) -> Picture {
+  var sheet = Picture(columns, rows, palette.casing)
+  sheet.write(
+    1,
+    0,
+    headline(game.status),
+    if game.status is :found { palette.green } else { palette.red },
+  )
+  entry(edit sheet, 1, "Score", "{game.score()}", palette.white)
+  entry(edit sheet, 2, "Daylight", clock(game.seconds_left), palette.text)
+  entry(edit sheet, 3, "Seed", "{seed}", palette.text)
+
+  sheet.write(1, 5, "◆◆ the beacon", palette.pink)
+  sheet.write(1, 6, ")) echoing cliff", palette.red)
+  sheet.write(1, 7, "Dark: radio shadow", palette.muted)
+
+  top = 9
+  first = max(selected + 1 - max(rows - top, 1), 0)
+  for index in first..min(truth.verdicts.size, first + rows) {
+    verdict = truth.verdicts[index]
+    number = "{index + 1}".pad_start(3)
+    line = "{number} {compass.label(verdict.bearing.heading)} {verdict_word(verdict.source)}"
+    sheet.write(1, top + index - first, line, map_view.verdict_ink(verdict.source))
+    if index == selected { sheet.write(0, top + index - first, "▸", palette.white) }
+  }
+
+  sheet
+}
+
+table headline(status: hunt.Status) -> Str {
+  :hunting   => "STILL HUNTING"
+  :found     => "BEACON FOUND!"
+  :benighted => "NIGHT HAS FALLEN"
+  :gave_up   => "YOU GAVE UP"
+}
+
+table verdict_word(source: radio.Source?) -> Str {
+  some(:beacon)  => "true"
+  some(:echo(_)) => "echo"
+  none           => "stray"
 }
 
 table conditions(level: meter.Level, cover: Cover) -> Str {

@@ -56,6 +56,12 @@ pub fn Picture.write(
   }
 }
 
+// Shifts a cell's background toward `color`.
+pub fn Picture.tint(edit self, column: Int, row: Int, color: Rgb, share: Percent) {
+  edit cell = @cell(column, row) else return
+  cell.paper = cell.paper.blend(color, share)
+}
+
 // Lines are drawn in braille, which divides a cell into 2 by 4 dots that are about square.
 pub data Dot { x: Int, y: Int }
 

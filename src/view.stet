@@ -1,11 +1,13 @@
 // What the screen shows, and what each key does.
 import extra/term_ui as ui
 import extra/tui { Key, Style }
-import ./app { App }
-import ./hunt { Action }
+import ./app { App, Review }
+import ./grid { Tile }
+import ./hunt { Action, Hunt }
 import ./landscape { Extent }
 import ./map_view
 import ./panel
+import ./picture { Picture }
 
 // The notice and the list of keys.
 const footer_rows = 2
@@ -32,24 +34,57 @@ const action_keys: List<(Key, Action)> = [
   (:char('A'), :turn(-1)),
   (:char('D'), :turn(1)),
   (:char(' '), :plot),
+  (:enter, :search),
 ]
 
 // This runs again after every key, so the state changes only inside `if ui.is_pressed(…)`.
 pub fn show(edit state: App) {
-  game = state.game
-  ui.row(() => {
-    ui.canvas((edit frame) => map_view.show(map_view.during_hunt(game), game.position, edit frame))
-    ui.canvas(width: :fixed(panel.columns), (edit frame) => {
-      panel.during_hunt(game, frame.rows).copy_to(edit frame, 0, 0)
-    })
-  })
+  if edit state.review is some(review) {
+    review_screen(state.game, state.seed, edit review)
+  } else {
+    hunt_screen(edit state)
+  }
 
-  ui.label(state.notice, style: Style { bold: true })
-  ui.label("←↑↓→ walk  a/d turn  A/D fine  Space plot  q quit", style: Style { dim: true })
+  if ui.is_pressed(:char('q')) { ui.quit() }
+}
+
+fn hunt_screen(edit state: App) {
+  game = state.game
+  map_and_panel(
+    game.position,
+    () => map_view.during_hunt(game),
+    rows => panel.during_hunt(game, rows),
+  )
+  footer(state.notice, "←↑↓→ walk  a/d turn  A/D fine  Space plot  Enter search  q quit")
 
   for (key, action) in action_keys {
     if ui.is_pressed(key) { state.act(action) }
   }
+}
 
-  if ui.is_pressed(:char('q')) { ui.quit() }
+fn review_screen(game: Hunt, seed: app.Seed, edit review: Review) {
+  if ui.is_pressed(:up) or ui.is_pressed(:char('k')) { review.move_selection(-1) }
+  if ui.is_pressed(:down) or ui.is_pressed(:char('j')) { review.move_selection(1) }
+
+  (truth, selected) = (review.truth, review.selected)
+  map_and_panel(
+    truth.beacon,
+    () => map_view.revealed(game, truth, selected),
+    rows => panel.revealed(game, truth, selected, seed, rows),
+  )
+  footer(review.explanation(), "↑↓ choose a bearing  q quit")
+}
+
+fn map_and_panel(focus: Tile, draw_map: fn() -> Picture, draw_panel: fn(Size) -> Picture) {
+  ui.row(() => {
+    ui.canvas((edit frame) => map_view.show(draw_map(), focus, edit frame))
+    ui.canvas(width: :fixed(panel.columns), (edit frame) => {
+      draw_panel(frame.rows).copy_to(edit frame, 0, 0)
+    })
+  })
+}
+
+fn footer(notice: Str, keys: Str) {
+  ui.label(notice, style: Style { bold: true })
+  ui.label(keys, style: Style { dim: true })
 }

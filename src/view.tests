@@ -1,6 +1,4 @@
 // A Session runs the view with no terminal.
-import ./grid { Tile }
-import ./hunt { Hunt }
 import ./sketch
 
 const up = "\x1b[A"
@@ -77,7 +75,7 @@ test "the panel shows the meter, and the daylight that listening uses" {
   expect echo.contains("Daylight   0:59:20") and echo.contains("Antenna       060°")
   expect echo.contains("Signal          {player.state.game.readings().now}")
   peak = player.state.game.readings().now
-  expect peak > 40 and player.press("dddd").contains("Loudest here    {peak}")
+  expect peak > 40 and player.press("dddd").contains("Best so far     {peak}")
 }
 
 test "the panel says what the ground does to the signal" {
@@ -86,6 +84,44 @@ test "the panel says what the ground does to the signal" {
   expect screen_after("jj" + "l".repeat(14)).contains("Pinned: very close")
   var shaded = Player("a.#..B")
   expect shaded.press("").contains("Silent: in shadow")
+}
+
+test "a search that fails is marked on the map" {
+  screen = screen_after("\r")
+  expect screen.contains("××@↑××") and screen.contains("The beacon isn't here.")
+}
+
+// An echo from the start, a stray and a true bearing from the south, and a search beside the
+// beacon.
+const winning_keys = "dddd " + "jjjjjjjj" + "aaaaaaaa " + "dddddddd " + "l".repeat(15) + "kkkkkkk\r"
+
+test "finding the beacon reveals it, and which bearings were echoes" {
+  var player = Player()
+  screen = player.press(winning_keys)
+  expect screen.contains("BEACON FOUND!")
+    and screen.contains("Score          {player.state.game.score()}")
+  expect screen.contains("▸  1 060° echo")
+    and screen.contains("2 300° stray")
+    and screen.contains("3 060° true")
+  expect screen.contains("Bearing 1 was an echo")
+
+  // The map is centered, 6 columns in and 3 rows down.
+  expect screen.lines()[3 + 4].char_list()[6 + 2 * 19] == '◆'
+  expect screen.lines()[3].contains("))")
+
+  expect player.press(down).contains("Bearing 2 was a stray")
+  expect player.press(up + up).contains("Bearing 3 was true")
+}
+
+test "nightfall reveals the beacon too" {
+  expect not screen_after("\r".repeat(7)).contains("◆")
+  screen = screen_after("\r".repeat(8) + down)
+  expect screen.contains("NIGHT HAS FALLEN") and screen.contains("You plotted no bearings.")
+  expect screen.lines()[3 + 4].contains("◆◆")
+}
+
+test "a long list of bearings scrolls to the one that's selected" {
+  expect screen_after(" ".repeat(60) + up).contains("▸ 60 000° stray")
 }
 
 test "the map follows the player on a terminal that's too small for it" {
