@@ -10,15 +10,29 @@ pub const seed_count = 1_000_000
 pub type Seed = Int where 0 <= it < seed_count
 
 // `notice` is about the last action, and the next one replaces it.
-pub data App { seed: Seed, game: Hunt, notice: Text = "", review: Review? = none }
+pub data App {
+  seed: Seed,
+  game: Hunt,
+  notice: Text = "",
+  review: Review? = none,
+  dialog: Dialog? = none,
+}
+
+pub type Dialog = help | leaving
 
 // Once the hunt is over, the player steps through its bearings. The debrief is kept because it's
 // too slow to work out for every frame.
 pub data Review { truth: Debrief, selected: Size }
 
 pub fn App.new(seed: Seed, extent: Extent) -> App {
-  App { seed, game: Hunt(dealer.deal(seed, extent).course) }
+  App {
+    seed,
+    game: Hunt(dealer.deal(seed, extent).course),
+    notice: "A beacon is transmitting. Turn the antenna to find where it's loudest.",
+  }
 }
+
+pub fn App.next_forest(self, extent: Extent) -> App { App((@seed + 1) % seed_count, extent) }
 
 pub fn App.act(edit self, action: Action) {
   @notice = notice_for(@game, action)

@@ -24,6 +24,7 @@ fn run_on_screen(seed: app.Seed) -> ui.Ending {
   (ending, received) = terminal.full_screen(time_to_stop, screen => with ScreenIo = screen.io() {
     (columns, rows) = screen.size()
     var state = App(seed, view.extent_for(columns, rows))
+    state.dialog = :help
     ui.run(
       edit state,
       ui.Options { uses_mouse: false },

@@ -13,10 +13,23 @@ with Env = FakeEnv.new(),
 test "q quits, and the terminal is put back" {
   // If the q were lost, the program would rightly keep running.
   run_as_written()
-  Stdin.after(1s, "j")
-  Stdin.after(2s, "q")
+  Stdin.after(1s, " j")
+  Stdin.after(2s, "qq")
   expect main() == 0 and Terminal.mode is :normal
   expect Stdout.out.contains("walk")
+}
+
+test "--seed chooses the forest" {
+  run_as_written()
+  Env.arguments = ["--seed", "4242"]
+  Stdin.after(1s, " qg")
+  Stdin.after(2s, "q")
+  expect main() == 0 and Stdout.out.contains("4242")
+}
+
+test "a seed that's out of range is refused" {
+  Env.arguments = ["--seed", each("-1", "1000000", "oak")]
+  expect main() == 2
 }
 
 test "Ctrl-C isn't a success" {

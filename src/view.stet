@@ -2,6 +2,7 @@
 import extra/term_ui as ui
 import extra/tui { Key, Style }
 import ./app { App, Review }
+import ./effort
 import ./grid { Tile }
 import ./hunt { Action, Hunt }
 import ./landscape { Extent }
@@ -39,13 +40,30 @@ const action_keys: List<(Key, Action)> = [
 
 // This runs again after every key, so the state changes only inside `if ui.is_pressed(…)`.
 pub fn show(edit state: App) {
-  if edit state.review is some(review) {
-    review_screen(state.game, state.seed, edit review)
-  } else {
-    hunt_screen(edit state)
+  ui.with_size((columns, rows) => {
+    if state.review is not none and ui.is_pressed(:char('n')) {
+      state = state.next_forest(extent_for(columns, rows))
+    }
+
+    if edit state.review is some(review) {
+      review_screen(state.game, state.seed, edit review)
+    } else {
+      hunt_screen(edit state)
+    }
+  })
+
+  if ui.is_pressed(:char('?')) { state.dialog = :help }
+
+  // q is next to a, so one press doesn't throw a hunt away.
+  if ui.is_pressed(:char('q')) {
+    if state.review is none { state.dialog = :leaving } else { ui.quit() }
   }
 
-  if ui.is_pressed(:char('q')) { ui.quit() }
+  match state.dialog {
+    some(:help) => help_dialog(edit state)
+    some(:leaving) => leaving_dialog(edit state)
+    none => {}
+  }
 }
 
 fn hunt_screen(edit state: App) {
@@ -55,7 +73,7 @@ fn hunt_screen(edit state: App) {
     () => map_view.during_hunt(game),
     rows => panel.during_hunt(game, rows),
   )
-  footer(state.notice, "←↑↓→ walk  a/d turn  A/D fine  Space plot  Enter search  q quit")
+  footer(state.notice, "←↑↓→ walk  a/d turn  A/D fine  Space plot  Enter search  ? help  q quit")
 
   for (key, action) in action_keys {
     if ui.is_pressed(key) { state.act(action) }
@@ -72,7 +90,7 @@ fn review_screen(game: Hunt, seed: app.Seed, edit review: Review) {
     () => map_view.revealed(game, truth, selected),
     rows => panel.revealed(game, truth, selected, seed, rows),
   )
-  footer(review.explanation(), "↑↓ choose a bearing  q quit")
+  footer(review.explanation(), "↑↓ choose a bearing  n new forest  ? help  q quit")
 }
 
 fn map_and_panel(focus: Tile, draw_map: fn() -> Picture, draw_panel: fn(Size) -> Picture) {
@@ -87,4 +105,48 @@ fn map_and_panel(focus: Tile, draw_map: fn() -> Picture, draw_panel: fn(Size) ->
 fn footer(notice: Str, keys: Str) {
   ui.label(notice, style: Style { bold: true })
   ui.label(keys, style: Style { dim: true })
+}
+
+const help_text = """
+  Find the hidden beacon before dark. Everything you do takes time.
+
+   ←↑↓→ or hjkl   walk, quickest in clearings and slowest in thickets
+   a d            turn the antenna 15° and listen ({effort.listening} s)
+   A D            turn it 5°, to find the very peak
+   Space          plot a bearing the way the antenna points ({effort.plotting / 60} min)
+   Enter          search your tile and the 8 around it ({effort.searching / 60} min)
+
+  Turn until the signal peaks, and plot a line. Do that again from
+  somewhere else, and search where the lines cross. Close to the
+  beacon the meter is pinned, so you'll have to trust your lines.
+
+  Cliffs block the signal and bounce it. If a line runs into bare
+  rock, it may be an echo. Bearings are best from a clearing.
+
+  Press Space to go on.
+  """
+
+fn help_dialog(edit state: App) {
+  ui.dialog("help", "Forest Beacon Hunt", width: :fixed(74), () => {
+    ui.column(padding: (1, 0), () => ui.text(help_text))
+    for key in [Key.char(' '), :enter, :escape, :char('?')] {
+      if ui.is_pressed(key) { state.dialog = none }
+    }
+
+    if ui.is_pressed(:char('q')) {
+      state.dialog = if state.review is none { :leaving } else { none }
+    }
+  })
+}
+
+fn leaving_dialog(edit state: App) {
+  ui.dialog("leaving", "Leave the hunt?", width: :fixed(40), () => {
+    ui.text(" q    quit\n g    give up, and see the beacon\n Esc  keep hunting")
+    if ui.is_pressed(:char('q')) { ui.quit() }
+    if ui.is_pressed(:escape) { state.dialog = none }
+    if ui.is_pressed(:char('g')) {
+      state.dialog = none
+      state.act(:give_up)
+    }
+  })
 }

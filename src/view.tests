@@ -124,6 +124,47 @@ test "a long list of bearings scrolls to the one that's selected" {
   expect screen_after(" ".repeat(60) + up).contains("▸ 60 000° stray")
 }
 
+test "the help fits on the screen, and no time passes while it's open" {
+  var player = Player()
+  screen = player.press("?dj")
+  expect help_text.lines().all(line => screen.contains(line))
+  expect not player.press(" ").contains("Forest Beacon Hunt")
+  expect player.state.game == Player().state.game
+}
+
+test "q asks before it ends a hunt" {
+  var player = Player()
+  expect player.press("q").contains("Leave the hunt?") and not player.session.has_quit()
+  expect not player.press("\x1b").contains("Leave the hunt?")
+  _ = player.press("qq")
+  expect player.session.has_quit()
+}
+
+test "after giving up, n deals a forest that fills the terminal" {
+  var player = Player(size: (100, 30))
+  _ = player.press("n")
+  expect player.state.seed == 1
+  expect player.press("qg").contains("YOU GAVE UP")
+  expect player.press("n").contains("A beacon is transmitting")
+  expect player.state.seed == 2
+  expect player.state.game.woods().width == 40 and player.state.game.woods().height == 28
+}
+
+test "any keys can be pressed, and the beacon shows only once the hunt is over" (
+  choices: List<u8>,
+) {
+  var player = Player()
+  _ = player.press("")
+  for choice in choices.first_items(40) {
+    events = player.session.active_events()
+    player.session.send_event(events[choice % events.size])
+    screen = player.press("")
+    is_over = player.state.game.status is not :hunting
+    expect (player.state.review is not none) == is_over
+    if player.state.dialog is none { expect screen.contains("◆") == is_over }
+  }
+}
+
 test "the map follows the player on a terminal that's too small for it" {
   var player = Player(size: (30, 8))
   for key in ("j".repeat(11) + "l".repeat(20)).chars { expect player.press("{key}").contains("@") }

@@ -28,7 +28,11 @@ fn main() {
   :started(child) = exec.start(program, options) else panic("it didn't start")
   terminal = Exec.stream(child, :input) else panic("it has no terminal")
   var screen = tui.Pane.new(80, 24, 0)
-  wait_for(terminal, edit screen, "@↑")
+  wait_for(terminal, edit screen, "Forest Beacon Hunt")
+  terminal.add(" ddd ".bytes)
+  wait_for(terminal, edit screen, "Bearing 1 is plotted at 045°")
+  terminal.add("qg".bytes)
+  wait_for(terminal, edit screen, "YOU GAVE UP")
   terminal.add("q".bytes)
 
   // Read to the end, since it can't end while the terminal's buffer is full.
