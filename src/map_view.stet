@@ -9,11 +9,12 @@ import ./palette
 import ./radio
 import ./picture { Dot, Percent, Picture, Rgb }
 
-// A tile shows one of its terrain's `looks`, and a legend shows the first.
+// A tile shows one of its terrain's `looks`, and a legend shows the first. The greens are strong
+// enough not to turn gray on a terminal that has only 256 colors.
 pub table Terrain | looks: [Str; 4]          | ink: Rgb           | paper: Rgb {
-  clearing        | [", ", "  ", "  ", " ."] | Rgb(140, 170, 85)  | Rgb(78, 108, 50)
-  trees           | ["♣ ", " ♣", "♠ ", "  "] | Rgb(52, 120, 66)   | Rgb(26, 62, 38)
-  thicket         | ["♠♣", "♣♠", "♠♠", "♣♣"] | Rgb(34, 88, 62)    | Rgb(10, 32, 26)
+  clearing        | [", ", "  ", "  ", " ."] | Rgb(150, 180, 85)  | Rgb(84, 118, 30)
+  trees           | ["♣ ", " ♣", "♠ ", "  "] | Rgb(36, 135, 44)   | Rgb(26, 62, 38)
+  thicket         | ["♠♣", "♣♠", "♠♠", "♣♣"] | Rgb(14, 98, 40)    | Rgb(10, 32, 26)
   cliff           | ["▲▲", "▲▴", "▴▲", "▲▲"] | Rgb(185, 178, 165) | Rgb(118, 110, 102)
 }
 
