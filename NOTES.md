@@ -18,3 +18,19 @@
 5. **A plotted line runs from where I stood, the way the antenna pointed,** and stays there.
 6. **Walking and listening use up daylight,** which never comes back, and I never walk through rock.
 7. **The beacon stays hidden until the hunt is over,** and I win just when I search where it is.
+
+## Other rules that a player would notice
+- A forest is from 24 by 16 to 200 by 100 tiles, and a tile is two columns wide. If the window is
+  too small for it, the map scrolls. Resizing doesn't change a hunt that has begun.
+- Daylight is 40 minutes, plus a minute for each tile of the forest's width and height, rounded down
+  to 5 minutes. It gives no clue to where the beacon is.
+- An action that's begun in daylight is finished, so the last search can still win.
+- Walking into a cliff or the edge of the map takes no time.
+- The meter stays live during a walk, and the dial is cleared at each step.
+- The beacon is a good way from the start, where there's always some signal. It's in sight of the
+  middles of at least two thirds of the clearings.
+- A bearing is judged by the signal that was loudest at its heading. It's a stray if that came from
+  more than 20° away, or if there was none.
+- Lines can't be erased. Their tags on the map show the last two digits of their numbers.
+- A hunt that's lost or given up scores 0. Nothing is saved.
+- Seeds run from 0 to 999999, and `n` takes the next one.
