@@ -47,6 +47,15 @@ pub fn Forest.is_walkable(self, tile: Tile) -> Bool { @has(tile) and not @rocks.
 
 // Where a step leads, or none if a cliff or the edge of the map is in the way.
 pub fn Forest.step(self, from: Tile, side: grid.Side) -> Tile? {
+  claim every to: Tile {
+    (result == to)
+      == (to.x == from.x + side.dx
+        and to.y == from.y + side.dy
+        and to.x < @width
+        and to.y < @height
+        and not @rocks.has(to))
+  }
+
   to = try from.neighbor(side)
   if @is_walkable(to) { to } else { none }
 }

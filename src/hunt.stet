@@ -33,8 +33,13 @@ pub type Hunt {
   claim @seconds_left <= @course.daylight
   claim if @status is :hunting { @seconds_left > 0 }
   claim if @status is :benighted { @seconds_left == 0 }
+  claim @swept.has(@heading)
 
 pub fn Hunt.new(take course: Course) -> Hunt {
+  claim identical(result.course, course) and result.status is :hunting
+  claim result.position == course.start and result.seconds_left == course.daylight
+  claim result.bearings.is_empty()
+
   (position, seconds_left) = (course.start, course.daylight)
   Hunt { course, position, seconds_left, visited: Set.of([position]) }
 }
@@ -42,6 +47,23 @@ pub fn Hunt.new(take course: Course) -> Hunt {
 pub fn Hunt.woods(self) -> read Forest { @course.woods }
 
 pub fn Hunt.daylight(self) -> Int { @course.daylight }
+
+// The times as README.md gives them. They're written out again so that a slip in `effort` is
+// caught.
+spec fn seconds_for(action: Action, woods: Forest, from: Tile) -> Int {
+  match action {
+    :walk(side) => match woods.step(from, side).map(to => woods.cover(to)) {
+      some(:clearing) => 30
+      some(:trees) => 60
+      some(:thicket) => 150
+      none => 0
+    }
+    :turn(_) => 10
+    :plot => 60
+    :search => 8 * 60
+    :give_up => 0
+  }
+}
 
 // Whatever is begun in daylight is finished, so the last search can still win.
 pub fn Hunt.act(edit self, action: Action) {
@@ -53,6 +75,26 @@ pub fn Hunt.act(edit self, action: Action) {
   claim @seconds_left <= old @seconds_left
   claim if @position != old @position or @heading != old @heading or @status != old @status {
     @seconds_left < old @seconds_left or action is :give_up
+  }
+
+  // Each action uses just the time that README.md gives for it, and night falls when none is left.
+  claim if old @status is :hunting {
+    @seconds_left == max(old @seconds_left - seconds_for(action, @course.woods, old @position), 0)
+  }
+
+  claim if old @status is :hunting { (@status is :gave_up) == (action is :give_up) }
+
+  // Only a turn moves the antenna, by 5° a notch.
+  claim if old @status is :hunting and action is :turn(notches) {
+    (@heading - old @heading - 5 * Int(notches)) % 360 == 0
+  } else {
+    @heading == old @heading
+  }
+
+  // A new heading has to be listened to before it's on the dial, and a step clears the dial.
+  claim every heading: Degrees {
+    @swept.has(heading)
+      == (heading == @heading or (@position == old @position and (old @swept).has(heading)))
   }
 
   // The player moves one tile at a time, and only by walking.
@@ -119,6 +161,10 @@ pub data Readings { now: Level, swept: List<(Degrees, Level)> }
 
 pub fn Hunt.readings(self) -> Readings {
   claim result.now == meter.reception_at(@course.woods, @course.beacon, @position).level(@heading)
+  claim every (heading, level) in result.swept {
+    @swept.has(heading)
+      and level == meter.reception_at(@course.woods, @course.beacon, @position).level(heading)
+  }
 
   heard = @reception_at(@position)
   Readings {
