@@ -2,7 +2,7 @@
 import random { Rng }
 import ./compass
 import ./effort
-import ./forest { Forest }
+import ./forest { Cover, Forest }
 import ./grid { Side, Tile }
 import ./landscape { Extent, Landscape }
 import ./meter
@@ -31,6 +31,8 @@ fn daylight_for(extent: Extent) -> Daylight {
 
 pub fn deal(seed: Int, extent: Extent) -> Deal {
   claim is_fair(result.course, result.solution)
+  claim is_less_shaded(result.course, :clearing, :trees)
+  claim is_less_shaded(result.course, :clearing, :thicket)
 
   var rng = random.new(seed)
   loop {
@@ -43,7 +45,9 @@ pub fn deal(seed: Int, extent: Extent) -> Deal {
       course = Course { woods: land.woods, start, beacon, daylight: daylight_for(extent) }
       if not is_worth_hunting(edit rng, course, land.clearings) { continue }
       solution = propose_solution(course, land.clearings) else continue
-      if is_fair(course, solution) { return Deal { course, solution } }
+      if is_fair(course, solution) and favors_open_ground(course) {
+        return Deal { course, solution }
+      }
     }
   }
 }
@@ -77,6 +81,57 @@ fn is_good_station(course: Course, spot: Tile) -> Bool {
 
 fn is_in_sight(course: Course, spot: Tile) -> Bool {
   course.woods.is_clear(course.beacon.center(), spot.center())
+}
+
+// Whether a greater share of the ground under `cover` is in sight of the beacon than under `other`.
+spec fn is_less_shaded(course: Course, cover: Cover, other: Cover) -> Bool {
+  area_in_sight(course, cover) * area(course.woods, other)
+    > area_in_sight(course, other) * area(course.woods, cover)
+}
+
+spec fn area(woods: Forest, cover: Cover) -> Int {
+  woods.tiles().count(tile => woods.is_walkable(tile) and woods.cover(tile) == cover)
+}
+
+spec fn area_in_sight(course: Course, cover: Cover) -> Int {
+  woods = course.woods
+  woods.tiles().count(tile => {
+    woods.is_walkable(tile)
+      and woods.cover(tile) == cover
+      and woods.is_clear(course.beacon.center(), tile.center())
+  })
+}
+
+// Clearings grow away from cliffs, but a beacon can still lie where cliffs hide most of them. This
+// looks at every tile, so it's the dealer's last check.
+fn favors_open_ground(course: Course) -> Bool {
+  claim result
+    == (is_less_shaded(course, :clearing, :trees) and is_less_shaded(course, :clearing, :thicket))
+
+  open = survey(course, :clearing)
+  open.is_better_than(survey(course, :trees)) and open.is_better_than(survey(course, :thicket))
+}
+
+// How many tiles have one kind of cover, and how many of those are in sight of the beacon.
+data Survey { tiles: Size, in_sight: Size }
+
+fn survey(course: Course, cover: Cover) -> Survey {
+  claim result.tiles == area(course.woods, cover)
+  claim result.in_sight == area_in_sight(course, cover)
+
+  woods = course.woods
+  var found = Survey { tiles: 0, in_sight: 0 }
+  for tile in woods.tiles() {
+    if not woods.is_walkable(tile) or woods.cover(tile) != cover { continue }
+    found.tiles += 1
+    if is_in_sight(course, tile) { found.in_sight += 1 }
+  }
+
+  found
+}
+
+fn Survey.is_better_than(self, other: Survey) -> Bool {
+  @in_sight * other.tiles > other.in_sight * @tiles
 }
 
 // Chooses the pair of clearings that's nearest as the crow flies. `is_fair` has the last word.

@@ -41,6 +41,33 @@ test "the beacon is heard directly far more often in clearings than under trees"
   expect percent[0] >= 65 and percent[1] <= 55 and percent[2] <= 55
 }
 
+// Counts the tiles with this cover where the meter picks up the beacon itself, and all of them.
+fn heard_directly(course: Course, cover: Cover) -> (Int, Int) {
+  woods = course.woods
+  spots = woods.tiles().filter(tile => woods.is_walkable(tile) and woods.cover(tile) == cover)
+  heard = spots.count(spot => {
+    radio.arrivals(woods, course.beacon, spot).any(arrival => arrival.source is :beacon)
+  })
+
+  (heard, spots.size)
+}
+
+fn expect_open_ground_to_help(course: Course) {
+  (open_heard, open) = heard_directly(course, :clearing)
+  for cover in [Cover.trees, :thicket] {
+    (leafy_heard, leafy) = heard_directly(course, cover)
+    expect F64(open_heard) / F64(open) > F64(leafy_heard) / F64(leafy)
+  }
+}
+
+test "in every forest, clearings are less often in shadow than trees and thickets are" (seed: Int) {
+  expect_open_ground_to_help(deal(seed, usual).course)
+}
+
+test "seeds 33 and 94, whose clearings were more often in shadow than their trees, are dealt anew" {
+  expect_open_ground_to_help(deal(each(33, 94), usual).course)
+}
+
 // The good solution takes bearings at a and b, and walks for 11 minutes.
 const open_field = """
   a.......B

@@ -15,6 +15,9 @@ pub fn Forest.filled(width: Length, height: Length, cover: Cover) -> Forest {
 pub fn Forest.has(self, tile: Tile) -> Bool { tile.x < @width and tile.y < @height }
 
 pub fn Forest.tiles(self) -> List<Tile> {
+  claim result.size == @width * @height
+  claim every index, tile in result { @has(tile) and index == tile.y * @width + tile.x }
+
   List.filled_by(@growth.size, index => @tile_numbered(index))
 }
 
