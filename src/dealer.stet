@@ -30,9 +30,14 @@ fn daylight_for(extent: Extent) -> Daylight {
 }
 
 pub fn deal(seed: Int, extent: Extent) -> Deal {
-  claim is_fair(result.course, result.solution)
+  claim can_be_won(result.course, result.solution)
   claim is_less_shaded(result.course, :clearing, :trees)
   claim is_less_shaded(result.course, :clearing, :thicket)
+
+  // There's something to hear at the start, and the clock says nothing of where the beacon is.
+  claim not radio.arrivals(result.course.woods, result.course.beacon, result.course.start)
+    .is_empty()
+  claim result.course.daylight == 60 * (40 + (extent.width + extent.height) / 5 * 5)
 
   var rng = random.new(seed)
   loop {
@@ -52,8 +57,39 @@ pub fn deal(seed: Int, extent: Extent) -> Deal {
   }
 }
 
+// The solution leads to the beacon with 40 minutes to spare, by way of two spots whose bearings
+// cross at 30° to 150°. `hunt.fair_hunts_are_won` shows that it wins when it's played.
+pub spec fn can_be_won(course: Course, solution: Solution) -> Bool {
+  (woods, beacon) = (course.woods, course.beacon)
+  first = route.end_of(woods, course.start, solution.to_first) else return false
+  second = route.end_of(woods, first, solution.to_second) else return false
+  seconds = route.seconds_of(woods, course.start, solution.to_first)
+    + route.seconds_of(woods, first, solution.to_second)
+    + route.seconds_of(woods, second, solution.to_beacon)
+  crossing = compass.angle_between(
+    compass.direction(first.center(), beacon.center()),
+    compass.direction(second.center(), beacon.center()),
+  )
+
+  route.end_of(woods, second, solution.to_beacon) == beacon
+    and course.daylight - seconds >= 40 * 60
+    and 30 <= crossing <= 150
+    and gives_a_true_bearing(course, first)
+    and gives_a_true_bearing(course, second)
+}
+
+// The spot is in a clearing, in sight of the beacon, and too far from it to pin the meter.
+spec fn gives_a_true_bearing(course: Course, spot: Tile) -> Bool {
+  course.woods.has(spot)
+    and course.woods.cover(spot) is :clearing
+    and course.woods.is_clear(course.beacon.center(), spot.center())
+    and not meter.is_overloaded(course.woods, course.beacon, spot)
+}
+
 // Whether the solution can be walked with time to spare, and its two bearings fix the beacon.
 pub fn is_fair(course: Course, solution: Solution) -> Bool {
+  claim result == can_be_won(course, solution)
+
   first = route.follow(course.woods, course.start, solution.to_first) else return false
   second = route.follow(course.woods, first.end, solution.to_second) else return false
   last = route.follow(course.woods, second.end, solution.to_beacon) else return false

@@ -6,6 +6,9 @@ import ./forest { Forest }
 import ./grid { Side, Tile }
 import ./meter { Level, Reception }
 import ./radio { Source }
+import ./route
+
+part proofs/hunt
 
 // A search covers the tiles up to this far from the player, including diagonally.
 pub const search_radius = 1

@@ -67,6 +67,17 @@ test "the dealer's solution wins, with two of the slowest sweeps on the way" (se
   expect game.status == :found and game.seconds_left > 0
 }
 
+test "the dealer's solution wins in the smallest, largest and narrowest forests" {
+  extent = Extent {
+    width: each(landscape.min_width, landscape.max_width),
+    height: each(landscape.min_height, landscape.max_height),
+  }
+
+  dealer.Deal { course, solution } = dealer.deal(2, extent)
+  (plots, turns) = (List<Action>.filled(20, :plot), List<Action>.filled(119, :turn(1)))
+  expect fair_hunts_are_won(course, solution, plots, turns)
+}
+
 test "there's no debrief until the hunt is over" {
   expect after([:plot, :search]).debrief() is none
   expect after([:give_up]).debrief()?.beacon == Tile { x: 8, y: 1 }
