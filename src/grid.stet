@@ -63,3 +63,20 @@ pub proof fn no_tile_is_missed(tile: Tile, from: Point, to: Point, part: Int, wh
   require is_inside_at(tile, from, to, part, whole)
   claim tile.is_between(from, to)
 }
+
+// Whether the point that's `part / whole` of the way along the line is in the tile or on its edge.
+spec fn touches_at(tile: Tile, from: Point, to: Point, part: Int, whole: Int) -> Bool {
+  0 <= part <= whole
+    and whole > 0
+    and -whole <= (from.x - 2 * tile.x) * whole + (to.x - from.x) * part <= whole
+    and -whole <= (from.y - 2 * tile.y) * whole + (to.y - from.y) * part <= whole
+}
+
+// `is_between` only notices a tile that the line touches, so no shadow falls without a cause.
+pub proof fn no_tile_is_imagined(tile: Tile, from: Point, to: Point) {
+  require tile.is_between(from, to)
+
+  spec part = (2 * tile.x - from.x).abs() + (2 * tile.y - from.y).abs()
+  spec whole = max((to.x - from.x).abs() + (to.y - from.y).abs(), 1)
+  claim touches_at(tile, from, to, part, whole)
+}

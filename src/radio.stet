@@ -51,6 +51,19 @@ pub spec fn is_real(arrival: Arrival, woods: Forest, beacon: Tile, listener: Til
   }
 }
 
+// Whether this is a face of a rock on the map, with no rock between it and either end.
+pub spec fn can_echo(face: Face, woods: Forest, beacon: Tile, listener: Tile) -> Bool {
+  woods.rocks.has(face.rock)
+    and woods.has(face.rock)
+    and woods.has(beacon)
+    and woods.is_clear(beacon.center(), face.middle())
+    and woods.is_clear(face.middle(), listener.center())
+}
+
+pub spec fn has_echo_from(heard: [Arrival], face: Face) -> Bool {
+  any arrival in heard { arrival.source == :echo(face) }
+}
+
 // Every way that the signal reaches the listener, the direct one first.
 pub fn arrivals(woods: Forest, beacon: Tile, listener: Tile) -> List<Arrival> {
   require woods.has(listener)
@@ -59,10 +72,31 @@ pub fn arrivals(woods: Forest, beacon: Tile, listener: Tile) -> List<Arrival> {
     result.size > 0 and result[0].source is :beacon
   }
 
+  // No echo is left out, so a shadow is silent only if no cliff can send the signal into it.
+  claim every face: Face {
+    if can_echo(face, woods, beacon, listener) { has_echo_from(result, face) }
+  }
+
   var found = List<Arrival>()
   if direct(woods, beacon, listener) is some(arrival) { found.push(arrival) }
   for rock in woods.rocks {
-    for side in Side.all {
+    invariant every arrival in found { is_real(arrival, woods, beacon, listener) }
+    invariant every face: Face {
+      if can_echo(face, woods, beacon, listener) and not _rest.has(face.rock) {
+        has_echo_from(found, face)
+      }
+    }
+
+    spec before = found
+    for at, side in Side.all {
+      invariant every arrival in found { is_real(arrival, woods, beacon, listener) }
+      invariant before.is_prefix_of(found)
+      invariant every face: Face {
+        if can_echo(face, woods, beacon, listener) and face.rock == rock and Int(face.side) < at {
+          has_echo_from(found, face)
+        }
+      }
+
       if echo(woods, beacon, Face { rock, side }, listener) is some(arrival) { found.push(arrival) }
     }
   }
@@ -72,6 +106,10 @@ pub fn arrivals(woods: Forest, beacon: Tile, listener: Tile) -> List<Arrival> {
 
 fn direct(woods: Forest, beacon: Tile, listener: Tile) -> Arrival? {
   require woods.has(listener)
+  claim (result is not none) == woods.is_clear(beacon.center(), listener.center())
+  claim if result is some(arrival) {
+    arrival.source is :beacon and is_real(arrival, woods, beacon, listener)
+  }
 
   (from, to) = (beacon.center(), listener.center())
   if not woods.is_clear(from, to) { return none }
@@ -84,8 +122,14 @@ fn direct(woods: Forest, beacon: Tile, listener: Tile) -> Arrival? {
 
 fn echo(woods: Forest, beacon: Tile, face: Face, listener: Tile) -> Arrival? {
   require woods.has(listener)
+  claim if can_echo(face, woods, beacon, listener) { result is not none }
+  claim if result is some(arrival) and woods.rocks.has(face.rock) {
+    arrival.source == :echo(face) and is_real(arrival, woods, beacon, listener)
+  }
 
   // These are quick, and rule out most faces.
+  proof a_face_in_sight_is_bare(face, beacon)
+  proof a_face_in_sight_is_bare(face, listener)
   if not face.looks_toward(beacon) or not face.looks_toward(listener) { return none }
   if woods.step(face.rock, face.side) is none { return none }
 
@@ -96,5 +140,18 @@ fn echo(woods: Forest, beacon: Tile, face: Face, listener: Tile) -> Arrival? {
     source: :echo(face),
     direction: compass.direction(to, bounce),
     strength: strength_after(woods, traveled) - bounce_loss - leaf_loss(woods.cover(listener)),
+  }
+}
+
+// A line to the middle of a face meets the rock itself unless the face looks toward its other end,
+// and then it meets the tile in front of the face. So `echo` loses nothing by its quick tests.
+proof fn a_face_in_sight_is_bare(face: Face, end: Tile) {
+  claim if not face.looks_toward(end) {
+    face.rock.is_between(end.center(), face.middle())
+      and face.rock.is_between(face.middle(), end.center())
+  }
+
+  claim if face.looks_toward(end) and face.rock.neighbor(face.side) is some(front) {
+    front.is_between(end.center(), face.middle())
   }
 }
