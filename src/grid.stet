@@ -80,3 +80,40 @@ pub proof fn no_tile_is_imagined(tile: Tile, from: Point, to: Point) {
   spec whole = max((to.x - from.x).abs() + (to.y - from.y).abs(), 1)
   claim touches_at(tile, from, to, part, whole)
 }
+
+// Each distance is rounded down, so the two legs can lose a tenth of a tile.
+pub proof fn no_detour_is_shorter(from: Point, via: Point, to: Point) {
+  claim distance(from, to) <= distance(from, via) + distance(via, to) + 1
+
+  (x1, y1, x2, y2) = (via.x - from.x, via.y - from.y, to.x - via.x, to.y - via.y)
+  (first, second) = (distance(from, via) + 1, distance(via, to) + 1)
+  sum_is_shorter(5 * x1, 5 * y1, 5 * x2, 5 * y2, first, second)
+}
+
+// The triangle inequality, for two vectors that are shorter than `first` and `second`.
+proof fn sum_is_shorter(x1: Int, y1: Int, x2: Int, y2: Int, first: Int, second: Int) {
+  require first > 0, x1 * x1 + y1 * y1 < first * first
+  require second > 0, x2 * x2 + y2 * y2 < second * second
+  claim (x1 + x2) * (x1 + x2) + (y1 + y2) * (y1 + y2) < (first + second) * (first + second)
+
+  (dot, cross) = (x1 * x2 + y1 * y2, x1 * y2 - y1 * x2)
+  dot_is_bounded(dot, cross, x1 * x1 + y1 * y1, x2 * x2 + y2 * y2, first, second)
+}
+
+// The Cauchy-Schwarz inequality, where `a` and `b` are the vectors' squared lengths.
+proof fn dot_is_bounded(dot: Int, cross: Int, a: Int, b: Int, first: Int, second: Int) {
+  require dot * dot + cross * cross == a * b
+  require first > 0, 0 <= a < first * first
+  require second > 0, 0 <= b < second * second
+  claim dot <= first * second
+
+  prove a * b <= (first * first) * (second * second)
+  prove cross * cross >= 0
+
+  root_is_bounded(dot, first * second)
+}
+
+proof fn root_is_bounded(n: Int, bound: Int) {
+  require bound >= 0, n * n <= bound * bound
+  claim n <= bound
+}

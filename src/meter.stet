@@ -83,13 +83,49 @@ pub fn Reception.source_along(self, heading: Degrees) -> Source? {
 // A player who finds the loudest heading is pointing at the beacon or at a cliff that echoes it.
 pub proof fn loudest_heading_has_a_source(heard: Reception, heading: Degrees) {
   require not heard.is_overloaded, not heard.arrivals.is_empty()
-  require every notches in 0..72 { heard.level(notches * compass.notch) <= heard.level(heading) }
+  require is_loudest(heard, heading)
   claim heard.source_along(heading) is not none
 
   // Otherwise the notch that's nearest to that signal would be louder still.
-  if heard.loudest(heading) is some(arrival) {
-    nearest = (arrival.direction + 2) / 5 % 72
-    prove angle_between(nearest * compass.notch, arrival.direction) <= 2
-    prove heard.level(nearest * compass.notch) >= arrival.strength - 2
+  if heard.loudest(heading) is some(arrival) { nearest_notch_hears(heard, arrival) }
+}
+
+// With the beacon in sight, the loudest heading is a bearing on it. So if that heading is false, a
+// cliff is in the way.
+pub proof fn beacon_in_sight_is_loudest(
+  woods: Forest,
+  beacon: Tile,
+  listener: Tile,
+  heading: Degrees,
+) {
+  require woods.has(listener), woods.is_clear(beacon.center(), listener.center())
+
+  spec heard = reception_at(woods, beacon, listener)
+  spec toward_beacon = compass.direction(listener.center(), beacon.center())
+
+  require not heard.is_overloaded, is_loudest(heard, heading)
+
+  claim heard.source_along(heading) == :beacon
+  claim angle_between(heading, toward_beacon) <= blur(woods.cover(listener)) + 2
+
+  straight = heard.arrivals[0]
+  nearest_notch_hears(heard, straight)
+  if heard.loudest(heading) is some(chosen) and chosen.source is :echo(_) {
+    radio.echoes_are_weaker(straight, chosen, woods, beacon, listener)
   }
+}
+
+// Whether no notch of the antenna reads more than this heading does.
+spec fn is_loudest(heard: Reception, heading: Degrees) -> Bool {
+  every notches in 0..72 { heard.level(notches * compass.notch) <= heard.level(heading) }
+}
+
+// Some notch is within 2° of any signal, and so reads nearly all of its strength.
+proof fn nearest_notch_hears(heard: Reception, arrival: Arrival) {
+  require heard.arrivals.has(arrival)
+  claim any notches in 0..72 { heard.level(notches * compass.notch) >= arrival.strength - 2 }
+
+  nearest = (arrival.direction + 2) / 5 % 72
+  prove angle_between(nearest * compass.notch, arrival.direction) <= 2
+  prove heard.level(nearest * compass.notch) >= arrival.strength - 2
 }

@@ -39,8 +39,17 @@ fn strength_after(woods: Forest, tenths_of_tiles: Int) -> Int {
   34 + 66 * half_way / (half_way + tenths_of_tiles)
 }
 
-// Whether the signal really can reach the listener from this source, and from this direction.
+// Whether the signal really can reach the listener from this source, from this direction, and this
+// strongly.
 pub spec fn is_real(arrival: Arrival, woods: Forest, beacon: Tile, listener: Tile) -> Bool {
+  has_a_path(arrival, woods, beacon, listener)
+    and woods.has(listener)
+    and arrival.strength
+      == strength_in_the_open(arrival.source, woods, beacon, listener)
+        - leaf_loss(woods.cover(listener))
+}
+
+spec fn has_a_path(arrival: Arrival, woods: Forest, beacon: Tile, listener: Tile) -> Bool {
   match arrival.source {
     :beacon => woods.is_clear(beacon.center(), listener.center())
       and arrival.direction == compass.direction(listener.center(), beacon.center())
@@ -48,6 +57,17 @@ pub spec fn is_real(arrival: Arrival, woods: Forest, beacon: Tile, listener: Til
       and woods.is_clear(beacon.center(), face.middle())
       and woods.is_clear(face.middle(), listener.center())
       and arrival.direction == compass.direction(listener.center(), face.middle())
+  }
+}
+
+spec fn strength_in_the_open(source: Source, woods: Forest, beacon: Tile, listener: Tile) -> Int {
+  (from, to) = (beacon.center(), listener.center())
+  match source {
+    :beacon => strength_after(woods, grid.distance(from, to))
+    :echo(face) => strength_after(
+      woods,
+      grid.distance(from, face.middle()) + grid.distance(face.middle(), to),
+    ) - bounce_loss
   }
 }
 
@@ -154,4 +174,33 @@ proof fn a_face_in_sight_is_bare(face: Face, end: Tile) {
   claim if face.looks_toward(end) and face.rock.neighbor(face.side) is some(front) {
     front.is_between(end.center(), face.middle())
   }
+}
+
+// An echo has gone further, and has bounced. 3 is more than the antenna loses between its notches.
+pub proof fn echoes_are_weaker(
+  straight: Arrival,
+  bounced: Arrival,
+  woods: Forest,
+  beacon: Tile,
+  listener: Tile,
+) {
+  require is_real(straight, woods, beacon, listener), straight.source is :beacon
+  require is_real(bounced, woods, beacon, listener), bounced.source is :echo(_)
+  claim bounced.strength + 3 <= straight.strength
+
+  if bounced.source is :echo(face) {
+    (from, bounce, to) = (beacon.center(), face.middle(), listener.center())
+    grid.no_detour_is_shorter(from, bounce, to)
+    further_is_weaker(
+      woods,
+      grid.distance(from, to),
+      grid.distance(from, bounce) + grid.distance(bounce, to),
+    )
+  }
+}
+
+// Rounding can take a tenth of a tile off a detour, which counts most in the smallest forest.
+proof fn further_is_weaker(woods: Forest, near: Int, far: Int) {
+  require 0 <= near <= far + 1, 0 <= far <= 10_000
+  claim strength_after(woods, far) <= strength_after(woods, near) + 9
 }
