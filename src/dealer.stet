@@ -30,6 +30,8 @@ fn daylight_for(extent: Extent) -> Daylight {
 }
 
 pub fn deal(seed: Int, extent: Extent) -> Deal {
+  claim result.course.woods.width == extent.width and result.course.woods.height == extent.height
+  claim result.course.woods.has_every_rock()
   claim can_be_won(result.course, result.solution)
   claim is_less_shaded(result.course, :clearing, :trees)
   claim is_less_shaded(result.course, :clearing, :thicket)

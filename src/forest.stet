@@ -14,6 +14,11 @@ pub fn Forest.filled(width: Length, height: Length, cover: Cover) -> Forest {
 
 pub fn Forest.has(self, tile: Tile) -> Bool { tile.x < @width and tile.y < @height }
 
+// Whether no rock lies off the map.
+pub spec fn Forest.has_every_rock(self) -> Bool {
+  every rock in @rocks { @has(rock) }
+}
+
 pub fn Forest.tiles(self) -> List<Tile> {
   claim result.size == @width * @height
   claim every index, tile in result { @has(tile) and index == tile.y * @width + tile.x }

@@ -21,6 +21,9 @@ pub data Landscape { woods: Forest, clearings: List<Tile> }
 fn typical_side(woods: Forest) -> Int { (woods.width * woods.height).isqrt() }
 
 pub fn grow(edit rng: Rng, extent: Extent) -> Landscape {
+  claim result.woods.width == extent.width and result.woods.height == extent.height
+  claim result.woods.has_every_rock()
+
   var woods = Forest.filled(extent.width, extent.height, :trees)
   side = typical_side(woods)
   for _ in 0..side / 2 {
@@ -45,6 +48,8 @@ pub fn any_tile(edit rng: Rng, woods: Forest) -> Tile {
 
 // Plants a round patch with a ragged edge.
 fn spread(edit rng: Rng, edit woods: Forest, middle: Tile, radius: Int, cover: Cover) {
+  claim identical(woods, Forest { ..old woods, growth: woods.growth })
+
   for y in middle.y - radius..=middle.y + radius {
     for x in middle.x - radius..=middle.x + radius {
       tile = grid.tile_at(x, y) else continue
@@ -58,6 +63,9 @@ fn spread(edit rng: Rng, edit woods: Forest, middle: Tile, radius: Int, cover: C
 
 // Cliffs keep apart, so that there's a way between any two. A crowded forest may get no new one.
 fn raise_cliff(edit rng: Rng, edit woods: Forest) {
+  claim woods.width == old woods.width and woods.height == old woods.height
+  claim if (old woods).has_every_rock() { woods.has_every_rock() }
+
   for _ in 0..20 {
     cliff = wandering_line(edit rng, woods)
     is_crowded = cliff.any(tile => woods.rocks.any(rock => rock.is_within(2, tile)))
@@ -67,6 +75,8 @@ fn raise_cliff(edit rng: Rng, edit woods: Forest) {
 
 // A gently curving run of tiles, each of which shares a side with the one before.
 fn wandering_line(edit rng: Rng, woods: Forest) -> List<Tile> {
+  claim every tile in result { woods.has(tile) }
+
   side = typical_side(woods)
   var tile = any_tile(edit rng, woods), line = [tile] + List<Tile>()
   var heading = rng.below(360), owed_east = 0.0, owed_south = 0.0

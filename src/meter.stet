@@ -115,6 +115,64 @@ pub proof fn beacon_in_sight_is_loudest(
   }
 }
 
+// Two forests have the same cliffs, and the listener's tile is a clearing in just one. There, some
+// notch of the antenna reads more than any heading does in the other.
+pub proof fn clearings_are_louder(
+  open: Forest,
+  leafy: Forest,
+  clear: Reception,
+  muffled: Reception,
+  beacon: Tile,
+  listener: Tile,
+  heading: Degrees,
+) {
+  require open.width == leafy.width, open.height == leafy.height, open.rocks == leafy.rocks
+  require open.has(beacon), open.has(listener), open.has_every_rock()
+  require open.cover(listener) is :clearing, leafy.cover(listener) is not :clearing
+
+  require clear == reception_at(open, beacon, listener)
+  require muffled == reception_at(leafy, beacon, listener)
+
+  require not muffled.is_overloaded, not muffled.arrivals.is_empty()
+
+  claim any notches in 0..72 {
+    clear.level(notches * compass.notch) > muffled.level(heading)
+  }
+
+  if muffled.loudest(heading) is some(weak) {
+    radio.leaves_weaken(weak, clear.arrivals, open, leafy, beacon, listener)
+    prove muffled.level(heading) <= weak.strength
+    prove any strong in clear.arrivals { strong.strength >= weak.strength + 6 }
+    prove every strong in clear.arrivals {
+      any notches in 0..72 { clear.level(notches * compass.notch) >= strong.strength - 2 }
+    } by {
+      nearest_notch_hears(clear, strong)
+    }
+  }
+}
+
+// With the beacon in sight, the loudest heading in a clearing is within 2° of it. Under leaves,
+// every heading within 8° of it is as loud as any.
+pub proof fn clearings_are_sharper(woods: Forest, beacon: Tile, listener: Tile, heading: Degrees) {
+  require woods.has(listener), woods.is_clear(beacon.center(), listener.center())
+
+  spec heard = reception_at(woods, beacon, listener)
+  spec error = angle_between(heading, compass.direction(listener.center(), beacon.center()))
+
+  require not heard.is_overloaded
+
+  claim if woods.cover(listener) is :clearing and is_loudest(heard, heading) { error <= 2 }
+  claim if woods.cover(listener) is not :clearing and error <= 8 { is_loudest(heard, heading) }
+
+  if is_loudest(heard, heading) { beacon_in_sight_is_loudest(woods, beacon, listener, heading) }
+  straight = heard.arrivals[0]
+  prove every other in heard.arrivals { other.strength <= straight.strength } by {
+    if other.source is :echo(_) {
+      radio.echoes_are_weaker(straight, other, woods, beacon, listener)
+    }
+  }
+}
+
 // Whether no notch of the antenna reads more than this heading does.
 spec fn is_loudest(heard: Reception, heading: Degrees) -> Bool {
   every notches in 0..72 { heard.level(notches * compass.notch) <= heard.level(heading) }

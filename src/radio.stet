@@ -204,3 +204,26 @@ proof fn further_is_weaker(woods: Forest, near: Int, far: Int) {
   require 0 <= near <= far + 1, 0 <= far <= 10_000
   claim strength_after(woods, far) <= strength_after(woods, near) + 9
 }
+
+// Whatever is heard under leaves would be heard more strongly if that tile were a clearing.
+pub proof fn leaves_weaken(
+  weak: Arrival,
+  clear: [Arrival],
+  open: Forest,
+  leafy: Forest,
+  beacon: Tile,
+  listener: Tile,
+) {
+  require open.width == leafy.width, open.height == leafy.height, open.rocks == leafy.rocks
+  require open.has(beacon), open.has(listener), open.has_every_rock()
+  require open.cover(listener) is :clearing, leafy.cover(listener) is not :clearing
+  require is_real(weak, leafy, beacon, listener), clear == arrivals(open, beacon, listener)
+  claim any strong in clear {
+    strong.source == weak.source and strong.strength >= weak.strength + 6
+  }
+
+  if weak.source is :echo(face) {
+    prove can_echo(face, open, beacon, listener)
+    prove has_echo_from(clear, face)
+  }
+}
