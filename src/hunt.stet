@@ -37,6 +37,7 @@ pub type Hunt {
   claim if @status is :hunting { @seconds_left > 0 }
   claim if @status is :benighted { @seconds_left == 0 }
   claim @swept.has(@heading)
+  claim every bearing in @bearings { @course.woods.has(bearing.from) }
 
 pub fn Hunt.new(take course: Course) -> Hunt {
   claim identical(result.course, course) and result.status is :hunting
@@ -191,6 +192,21 @@ pub fn Hunt.debrief(self) -> Debrief? {
       and every i, verdict in truth.verdicts {
         verdict.bearing == @bearings[i] and is_truthful(verdict, @course.woods, @course.beacon)
       }
+  }
+
+  // A bearing is judged by what the meter picked up, so a good one isn't written off as a stray.
+  claim if result is some(truth) {
+    every verdict in truth.verdicts {
+      verdict.source
+        == meter.reception_at(@course.woods, @course.beacon, verdict.bearing.from)
+          .source_along(verdict.bearing.heading)
+    }
+  }
+
+  claim if result is some(truth) {
+    every tile in @course.woods.tiles() {
+      truth.shadow.has(tile) == not @course.woods.is_clear(@course.beacon.center(), tile.center())
+    }
   }
 
   if @status is :hunting { return none }

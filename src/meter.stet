@@ -29,6 +29,7 @@ pub fn reception_at(woods: Forest, beacon: Tile, listener: Tile) -> Reception {
   require woods.has(listener)
   claim result.arrivals == radio.arrivals(woods, beacon, listener)
   claim result.cover == woods.cover(listener)
+  claim result.is_overloaded == is_overloaded(woods, beacon, listener)
 
   Reception {
     arrivals: radio.arrivals(woods, beacon, listener),
@@ -38,6 +39,12 @@ pub fn reception_at(woods: Forest, beacon: Tile, listener: Tile) -> Reception {
 }
 
 pub fn is_overloaded(woods: Forest, beacon: Tile, listener: Tile) -> Bool {
+  // The other claims leave out a pinned meter, so this says just when that is: within four tiles.
+  spec east = listener.x - beacon.x
+  spec south = listener.y - beacon.y
+  claim result
+    == (east * east + south * south <= 4 * 4 and woods.is_clear(beacon.center(), listener.center()))
+
   (from, to) = (beacon.center(), listener.center())
   grid.distance(from, to) <= overload_range and woods.is_clear(from, to)
 }
@@ -50,11 +57,7 @@ fn through_antenna(arrival: Arrival, cover: Cover, heading: Degrees) -> Level {
 
 fn Reception.loudest(self, heading: Degrees) -> Arrival? {
   claim (result is none) == @arrivals.is_empty()
-  claim if result is some(chosen) {
-    @arrivals.has(chosen) and every other in @arrivals {
-      through_antenna(other, @cover, heading) <= through_antenna(chosen, @cover, heading)
-    }
-  }
+  claim if result is some(chosen) { @arrivals.has(chosen) and @none_is_louder(chosen, heading) }
 
   @arrivals.max_by(arrival => through_antenna(arrival, @cover, heading))
 }
@@ -62,6 +65,7 @@ fn Reception.loudest(self, heading: Degrees) -> Arrival? {
 pub fn Reception.level(self, heading: Degrees) -> Level {
   // The needle moves just when a signal arrives.
   claim if not @is_overloaded { (result == 0) == @arrivals.is_empty() }
+  claim if @is_overloaded { result == 100 }
 
   if @is_overloaded { return full_scale }
   arrival = @loudest(heading) else return 0
@@ -72,12 +76,26 @@ pub fn Reception.level(self, heading: Degrees) -> Level {
 pub fn Reception.source_along(self, heading: Degrees) -> Source? {
   claim if result is some(source) {
     any arrival in @arrivals {
-      arrival.source == source and angle_between(heading, arrival.direction) <= aim_tolerance
+      arrival.source == source
+        and angle_between(heading, arrival.direction) <= aim_tolerance
+        and @none_is_louder(arrival, heading)
+    }
+  }
+
+  claim if result is none and not @arrivals.is_empty() {
+    any arrival in @arrivals {
+      angle_between(heading, arrival.direction) > 20 and @none_is_louder(arrival, heading)
     }
   }
 
   arrival = try @loudest(heading)
   if angle_between(heading, arrival.direction) <= aim_tolerance { arrival.source } else { none }
+}
+
+spec fn Reception.none_is_louder(self, arrival: Arrival, heading: Degrees) -> Bool {
+  every other in @arrivals {
+    through_antenna(other, @cover, heading) <= through_antenna(arrival, @cover, heading)
+  }
 }
 
 // A player who finds the loudest heading is pointing at the beacon or at a cliff that echoes it.
