@@ -25,6 +25,8 @@ pub type Dialog = help | leaving
 pub data Review { truth: Debrief, selected: Size }
 
 pub fn App.new(seed: Seed, extent: Extent) -> App {
+  claim result.game.status is :hunting and result.review is none
+
   App {
     seed,
     game: Hunt(dealer.deal(seed, extent).course),
@@ -35,6 +37,9 @@ pub fn App.new(seed: Seed, extent: Extent) -> App {
 pub fn App.next_forest(self, extent: Extent) -> App { App((@seed + 1) % seed_count, extent) }
 
 pub fn App.act(edit self, action: Action) {
+  // The review, which shows the beacon, opens when the hunt ends and no sooner.
+  claim if @game.status is :hunting { identical(@review, old @review) } else { @review is not none }
+
   @notice = notice_for(@game, action)
   @game.act(action)
   truth = @game.debrief() else return

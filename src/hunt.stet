@@ -52,6 +52,21 @@ pub fn Hunt.woods(self) -> read Forest { @course.woods }
 
 pub fn Hunt.daylight(self) -> Int { @course.daylight }
 
+// Whether the two hunts are the same in everything but where the beacon is.
+pub spec fn Hunt.differs_only_in_beacon(self, other: Hunt) -> Bool {
+  identical(@course.woods, other.course.woods)
+    and @course.start == other.course.start
+    and @course.daylight == other.course.daylight
+    and @status == other.status
+    and @position == other.position
+    and @heading == other.heading
+    and @seconds_left == other.seconds_left
+    and @bearings == other.bearings
+    and identical(@swept, other.swept)
+    and identical(@visited, other.visited)
+    and @searches == other.searches
+}
+
 // The times as README.md gives them. They're written out again so that a slip in `effort` is
 // caught.
 spec fn seconds_for(action: Action, woods: Forest, from: Tile) -> Int {

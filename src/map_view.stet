@@ -105,6 +105,12 @@ pub fn during_hunt(game: Hunt) -> Picture {
   sheet
 }
 
+// No glyph or color on the map depends on where the beacon is.
+pub proof fn map_hides_the_beacon(game: Hunt, other: Hunt) {
+  require game.differs_only_in_beacon(other)
+  claim identical(during_hunt(game), during_hunt(other))
+}
+
 pub table verdict_ink(source: radio.Source?) -> Rgb {
   some(:beacon)  => palette.green
   some(:echo(_)) => palette.red

@@ -40,6 +40,14 @@ pub fn during_hunt(game: Hunt, rows: Size) -> Picture {
   sheet
 }
 
+// The panel gives away nothing about the beacon except the meter's readings.
+pub proof fn panel_hides_the_beacon(game: Hunt, other: Hunt, rows: Size) {
+  require game.differs_only_in_beacon(other), game.readings() == other.readings()
+  claim if during_hunt(game, rows) returns first and during_hunt(other, rows) returns second {
+    identical(first, second)
+  }
+}
+
 // The result, and as many of the bearings as fit, scrolled to the one that's selected.
 pub fn revealed(game: Hunt, truth: Debrief, selected: Size, seed: Int, rows: Size) -> Picture {
   var sheet = Picture(columns, rows, palette.casing)

@@ -1,4 +1,5 @@
 // A Session runs the view with no terminal.
+import ./dealer
 import ./sketch
 
 const up = "\x1b[A"
@@ -35,12 +36,13 @@ fn Player.new(picture: Str = valley, size: (Int, Int) = (80, 24)) -> Player {
   }
 }
 
-// Types the keys, and returns the text that's then on the screen.
-fn Player.press(edit self, keys: Str) -> Text {
+// Types the keys, and returns what's then on the screen.
+fn Player.frame_after(edit self, keys: Str) -> tui.Frame {
   @session.send_keys(keys)
-  frame = @session.render((edit provider) => with ui.View = edit provider { show(edit @state) })
-  frame.text()
+  @session.render((edit provider) => with ui.View = edit provider { show(edit @state) })
 }
+
+fn Player.press(edit self, keys: Str) -> Text { @frame_after(keys).text() }
 
 fn screen_after(keys: Str) -> Text {
   var player = Player()
@@ -163,6 +165,56 @@ test "any keys can be pressed, and the beacon shows only once the hunt is over" 
     expect (player.state.review is not none) == is_over
     if player.state.dialog is none { expect screen.contains("◆") == is_over }
   }
+}
+
+// The glyph and style of each cell, except the dial and the rows that report the meter's reading.
+fn apart_from_the_meter(frame: tui.Frame) -> List<(Char, Style)> {
+  var cells = List<(Char, Style)>()
+  for row, runs in frame.runs() {
+    line = runs.flat_map(run => run.text.char_list().map(glyph => (glyph, run.style)))
+    has_readings = row is 3..=11 | 13..=16
+    cells.extend(if has_readings { line.first_items(frame.columns - panel.columns) } else { line })
+  }
+
+  cells
+}
+
+// Plays the same keys in the valley and in a copy whose beacon is elsewhere, until one hunt ends.
+fn expect_the_same_screens(beacon: Tile, keys: [Char]) {
+  var first = Player(), second = Player()
+  second.state.game = Hunt(dealer.Course { ..sketch.course_of(valley), beacon })
+  for key in keys {
+    (one, other) = (first.frame_after("{key}"), second.frame_after("{key}"))
+    if first.state.game.status is not :hunting or second.state.game.status is not :hunting {
+      return
+    }
+
+    expect apart_from_the_meter(one) == apart_from_the_meter(other)
+  }
+}
+
+test "until the hunt is over, only the meter depends on where the beacon is" {
+  // These lines are an echo, a stray and a true bearing in the valley, and not in its copies.
+  keys = "dddd jjjjjjjjaaaaaaaa dddddddd \r? q\x1b"
+  expect_the_same_screens(each(Tile { x: 0, y: 0 }, Tile { x: 3, y: 6 }), keys.char_list())
+}
+
+type KeyNumber = Int where 0 <= it < 13
+type KeyNumbers = List<KeyNumber> where it.size <= 12
+
+test "no keys make the screen give the beacon away" (numbers: KeyNumbers, place: u16) {
+  woods = sketch.forest_of(valley)
+  ground = woods.tiles().filter(tile => woods.is_walkable(tile))
+  keys = "hjkladAD \r?n\x1b".char_list()
+  expect_the_same_screens(ground[place % ground.size], numbers.map(number => keys[number]))
+}
+
+test "resizing the terminal doesn't change the hunt" {
+  var player = Player()
+  _ = player.press("dd l")
+  before = player.state.game
+  player.session.resize(each((30, 8), (120, 50)))
+  expect player.press("").contains("@") and player.state.game == before
 }
 
 test "the map follows the player on a terminal that's too small for it" {
