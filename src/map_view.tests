@@ -1,25 +1,14 @@
 import ./dealer
+import ./readback { ScreenCell, ScreenDot }
+import ./sketch
 
-// Reads the braille back off the screen. Each dot is measured from the middle of `origin`, in dots.
+// A tile is 4 dots square.
+fn middle_of(tile: Tile) -> (F64, F64) { (F64(4 * tile.x + 2), F64(4 * tile.y + 2)) }
+
+// Each dot is measured from the middle of `origin`.
 fn dots_on(sheet: Picture, origin: Tile) -> List<(F64, F64)> {
-  var frame = Frame.new((sheet.columns, sheet.rows)), dots = List<(F64, F64)>()
-  show(sheet, origin, edit frame)
-
-  // Where dots 1 to 8 of a braille cell are.
-  places = [(0, 0), (0, 1), (0, 2), (1, 0), (1, 1), (1, 2), (0, 3), (1, 3)]
-  for row, line in frame.text().lines() {
-    for column, glyph in line.char_list() {
-      if Int(glyph) / 256 != 0x28 { continue }
-      for bit, (across, down) in places {
-        if Int(glyph) / 2.pow(bit) % 2 == 0 { continue }
-        dots.push(
-          (F64(2 * column + across - 4 * origin.x) - 1.5, F64(4 * row + down - 4 * origin.y) - 1.5)
-        )
-      }
-    }
-  }
-
-  dots
+  (x, y) = middle_of(origin)
+  readback.dots_of(sheet).map(dot => (dot.x - x, dot.y - y))
 }
 
 fn hunt_from(start: Tile) -> Hunt {
@@ -61,4 +50,146 @@ test "a line stays where it was plotted when the player turns and walks away" {
   game.act(:turn(30))
   game.act(:walk(:south))
   expect dots_on(during_hunt(game), start).filter(((_, y)) => y < 0.0) == plotted
+}
+
+test "the arrow beside the player is the one that's nearest to the antenna's heading" {
+  (notches, glyph) = each(
+    (0, '↑'),
+    (4, '↑'),
+    (5, '↗'),
+    (18, '→'),
+    (27, '↘'),
+    (36, '↓'),
+    (45, '↙'),
+    (54, '←'),
+    (67, '↖'),
+    (68, '↑'),
+  )
+  var game = hunt_from(Tile { x: 12, y: 8 })
+  game.act(:turn(i8(notches)))
+  expect glyphs_at(during_hunt(game), game.position) == ['@', glyph]
+}
+
+fn tile_of(cell: ScreenCell) -> Tile { Tile { x: cell.column / 2, y: cell.row } }
+
+fn glyphs_at(sheet: Picture, tile: Tile) -> List<Char> {
+  readback.cells_of(sheet).filter(cell => tile_of(cell) == tile).map(cell => cell.glyph)
+}
+
+// From a, the short cliff hides the beacon and the long one echoes it.
+const valley = """
+  ........######..........
+  ........................
+  ........................
+  ...........#............
+  ...a.......#.......B....
+  ...........#............
+  ........................
+  ..tt....................
+  ..%%....................
+  ........................
+  ........................
+  ........................
+  ........................
+  """
+
+fn after(actions: [hunt.Action]) -> Hunt {
+  var game = Hunt(sketch.course_of(valley))
+  for action in actions { game.act(action) }
+  game
+}
+
+fn truth_of(game: Hunt) -> Debrief { game.debrief() else panic("the hunt is over") }
+
+// The dots that aren't under the beacon or an echoing cliff, which are only marked afterward.
+fn unmarked_dots(sheet: Picture, truth: Debrief) -> List<(F64, F64)> {
+  readback.dots_of(sheet)
+    .filter(dot => {
+      tile = tile_of(dot.cell)
+      tile != truth.beacon
+        and not truth.verdicts.any(
+          verdict => verdict.source is some(:echo(face)) and face.rock == tile
+        )
+    })
+    .map(dot => (dot.x, dot.y))
+}
+
+test "the revealed map has each line where it was plotted" {
+  plotted: List<hunt.Action> = [:turn(i8(each(0..72))), :plot]
+  (before, over) = (after(plotted), after(plotted + [:give_up]))
+  truth = truth_of(over)
+  line = unmarked_dots(during_hunt(before), truth)
+  expect unmarked_dots(revealed(over, truth, selected: 1), truth) == line
+
+  // Selecting it can only add the trace of an echo.
+  chosen = unmarked_dots(revealed(over, truth, selected: 0), truth)
+  if truth.verdicts[0].source is some(:echo(_)) {
+    expect line.all(dot => chosen.has(dot))
+  } else {
+    expect chosen == line
+  }
+}
+
+// An echo at 060° from the start, and then a stray at 300° and a true bearing at 065° from the
+// south.
+fn three_bearings() -> Hunt {
+  south = List<hunt.Action>.filled(8, :walk(:south))
+  after([hunt.Action.turn(12), :plot] + south + [:turn(-24), :plot, :turn(25), :plot, :give_up])
+}
+
+test "an echo's line and tag are red, a stray's gray and a true one's green, and brightest if chosen" {
+  (game, selected) = (three_bearings(), each(0..3))
+  sheet = revealed(game, truth_of(game), selected)
+  dots = readback.dots_of(sheet)
+  for index, color in [palette.red, palette.muted, palette.green] {
+    bearing = game.bearings[index]
+    line = dots.filter(dot => dot.is_on_ray(middle_of(bearing.from), bearing.heading))
+    ink = if index == selected { color } else { color.blend(palette.night, 30) }
+    expect line.size >= 10 and line.all(dot => dot.cell.ink == ink.color())
+  }
+
+  // The last two share a tile, which shows the later one.
+  cells = readback.cells_of(sheet)
+  for (index, glyph, color) in [(0, '1', palette.red), (2, '3', palette.green)] {
+    expect cells.any(
+      cell => tile_of(cell) == game.bearings[index].from
+        and cell.glyph == glyph
+        and cell.paper == color.color()
+    )
+  }
+}
+
+test "the beacon and the echoing cliff are marked, and only a chosen echo is traced" {
+  (game, selected) = (three_bearings(), each(0..3))
+  truth = truth_of(game)
+  sheet = revealed(game, truth, selected)
+  some(:echo(face)) = truth.verdicts[0].source else panic("the first is an echo")
+  marked = readback.cells_of(sheet).filter(cell => cell.glyph is '◆' | ')')
+  expect marked.map(cell => (tile_of(cell), cell.glyph))
+    == [(face.rock, ')'), (face.rock, ')'), (truth.beacon, '◆'), (truth.beacon, '◆')]
+  expect readback.dots_of(sheet).any(dot => dot.cell.ink == palette.pink.color()) == (selected == 0)
+}
+
+fn brightness(color: tui.Color) -> Int {
+  :rgb(red, green, blue) = color else panic("a picture's colors are all RGB")
+  Int(red) + Int(green) + Int(blue)
+}
+
+test "the revealed map darkens just the ground that the cliffs hide from the beacon" {
+  game = after([:give_up])
+  (woods, beacon) = (game.woods(), sketch.find(valley, 'B'))
+  (by_day, shaded) = (
+    readback.cells_of(during_hunt(after([]))),
+    readback.cells_of(revealed(game, truth_of(game), 0)),
+  )
+  expect shaded.size == 2 * woods.width * woods.height
+  for index, cell in shaded {
+    tile = tile_of(cell)
+    if tile == beacon or tile == game.position { continue }
+    if woods.is_walkable(tile) and not woods.is_clear(beacon.center(), tile.center()) {
+      expect brightness(cell.paper) < brightness(by_day[index].paper)
+    } else {
+      expect cell.paper == by_day[index].paper
+    }
+  }
 }
