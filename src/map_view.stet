@@ -148,10 +148,7 @@ pub fn revealed(game: Hunt, truth: Debrief, selected: Size) -> Picture {
 }
 
 fn join(edit sheet: Picture, from: grid.Point, to: grid.Point) {
-  length = grid.distance(from, to) * 4 / 10
-  for dot in picture.ray(dot_at(from), compass.direction(from, to), length) {
-    sheet.put_dot(dot, palette.pink)
-  }
+  for dot in picture.segment(dot_at(from), dot_at(to)) { sheet.put_dot(dot, palette.pink) }
 }
 
 // A map that fits is centered. One that doesn't is scrolled to keep `focus` in view.

@@ -193,3 +193,38 @@ test "the revealed map darkens just the ground that the cliffs hide from the bea
     }
   }
 }
+
+// Plots an echo off a lone rock's east face from just south of it, and expects an unbroken,
+// straight trace from the beacon to that face.
+fn expect_a_trace(rock: Tile, beacon: Tile) {
+  var woods = Forest.filled(beacon.x + 1, 16, :clearing)
+  woods.rocks.add(rock)
+  start = Tile { x: rock.x + 1, y: rock.y + 3 }
+  var game = Hunt(dealer.Course { woods, start, beacon, daylight: 3600 })
+  for action in [hunt.Action.turn(-2), :plot, :give_up] { game.act(action) }
+  truth = truth_of(game)
+  expect truth.verdicts[0].source == :echo(radio.Face { rock, side: :east })
+
+  (from, middle) = (middle_of(beacon), middle_of(rock))
+  (right, up) = (middle.0 + 2.0 - from.0, from.1 - middle.1)
+  (degrees, length) = (right.atan2(up).to_degrees(), right.hypot(up))
+  dots = readback.dots_of(revealed(game, truth, selected: 0))
+  for dot in dots.filter(dot => not dot.is_on_ray(middle_of(start), 350)) {
+    (along, aside) = dot.against_line(from, degrees)
+    expect aside <= 0.501 and 0.0 < along < length
+  }
+
+  // The beacon's mark covers the first two dots or three.
+  places = dots.map(dot => dot.against_line(from, degrees))
+  distances = places.filter(((_, aside)) => aside <= 0.501).map(((along, _)) => along).sorted()
+  expect distances[0] < 4.0 and distances[distances.size - 1] > length - 1.5
+  expect every i in 1..distances.size { distances[i] - distances[i - 1] < 1.5 }
+}
+
+test "an echo is traced from the beacon right to the face that it bounced off" {
+  expect_a_trace(Tile { x: 0, y: each(1, 6) }, Tile { x: each(9, 23), y: each(0, 6, 9) })
+}
+
+test "the trace still lands on its cliff from across the widest forest" {
+  expect_a_trace(Tile { x: 0, y: each(1, 5) }, Tile { x: 199, y: 0 })
+}

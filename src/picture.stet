@@ -88,6 +88,20 @@ pub fn ray(from: Dot, heading: Degrees, length: Int) -> List<Dot> {
   })
 }
 
+// The dots of an unbroken line between the top left corners of two dots. A ray won't do for this,
+// since a heading in whole degrees can miss a distant target by more than a tile.
+pub fn segment(from: Dot, to: Dot) -> List<Dot> {
+  (east, south) = (to.x - from.x, to.y - from.y)
+  count = max(east.abs(), south.abs())
+  List.filled_by(count, steps => {
+    halves = 2 * steps + 1
+    Dot {
+      x: from.x + (halves * east).floor_div(2 * count),
+      y: from.y + (halves * south).floor_div(2 * count),
+    }
+  })
+}
+
 fn whole_dots(length: F64) -> Int { length.floor().to_int() else panic("a length is finite") }
 
 // Puts the top left corner at this cell of the frame, which may be outside it.
