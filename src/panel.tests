@@ -1,0 +1,81 @@
+import ./readback { ScreenDot }
+import ./sketch
+
+// The middle of the dial, in dots. It's under the N, and level with the W and the E.
+const hub = (20.0, 30.0)
+
+// The beacon is 10 tiles east of the start, and in the second, a cliff silences it.
+const field = "a.........B\n..........."
+const silent = "a....#....B\n.....#....."
+
+fn after(picture: Str, actions: [hunt.Action]) -> Hunt {
+  var game = Hunt(sketch.course_of(picture))
+  for action in actions { game.act(action) }
+  game
+}
+
+fn dots_of(game: Hunt) -> List<ScreenDot> { readback.dots_of(during_hunt(game, 22)) }
+
+fn places_of(game: Hunt) -> List<(F64, F64)> { dots_of(game).map(dot => (dot.x, dot.y)) }
+
+// Whether a dot is part of the needle, or of a spoke with a dot for each 5 points of its reading.
+fn is_explained(dot: ScreenDot, game: Hunt) -> Bool {
+  radius = (dot.x - hub.0).hypot(dot.y - hub.1)
+  (dot.is_on_ray(hub, game.heading) and 11.0 < radius < 18.0)
+    or game.readings().swept
+      .any(((heading, level)) => dot.is_on_ray(hub, heading) and radius <= F64(level) / 5.0)
+}
+
+fn reaches_along(dots: [ScreenDot], heading: Degrees) -> List<F64> {
+  dots
+    .filter(dot => dot.is_on_ray(hub, heading))
+    .map(dot => dot.against_line(hub, F64(heading)).0)
+    .sorted()
+}
+
+fn expect_a_true_dial(game: Hunt) {
+  // The rim is what's left in silence, whichever way the needle points.
+  (north, south) = (places_of(after(silent, [])), places_of(after(silent, [:turn(36)])))
+  rim = north.filter(place => south.has(place))
+  dots = dots_of(game)
+  expect dots.all(dot => rim.has((dot.x, dot.y)) or is_explained(dot, game))
+
+  needle = dots.filter(dot => dot.cell.ink == palette.white.color())
+  expect reaches_along(needle, game.heading).count(reach => reach > 11.0) >= 4
+
+  for (heading, level) in game.readings().swept {
+    reaches = reaches_along(dots, heading)
+    for length in 1..level / 5 {
+      expect reaches.any(reach => (reach - F64(length)).abs() <= 1.3)
+    }
+  }
+}
+
+test "the dial is labeled with north up and east to the right" {
+  labels = readback.cells_of(during_hunt(after(field, []), 22))
+    .filter(cell => cell.row is 2..=11 and cell.glyph is 'A'..='Z')
+    .map(cell => (cell.glyph, cell.column, cell.row))
+  expect labels == [('N', 10, 2), ('W', 0, 7), ('E', 19, 7)]
+}
+
+test "the needle and the spoke point the way that the antenna does" {
+  expect_a_true_dial(after(each(field, silent), [:turn(i8(each(0..72))), :walk(:south)]))
+}
+
+test "a pinned meter's spoke reaches the rim at every heading" {
+  game = after("a.B\n...", [:turn(i8(each(0..72))), :walk(:south)])
+  reaches = reaches_along(dots_of(game), game.heading)
+  expect reaches[0] < 1.0 and reaches[reaches.size - 1] > 16.0
+  expect every i in 1..reaches.size { reaches[i] - reaches[i - 1] < 1.5 }
+}
+
+test "after a full sweep, each spoke is as long as its reading, and the lobe points at the beacon" {
+  (picture, toward_beacon) =
+    each((field, 90), ("B......\n.......\n.......\n.......\n.......\n.......\n......a", 315))
+  game = after(picture, List<hunt.Action>.filled(24, :turn(3)))
+  expect_a_true_dial(game)
+
+  spokes = dots_of(game).filter(dot => dot.cell.ink == palette.green.color())
+  tip = spokes.max_by(dot => (dot.x - hub.0).hypot(dot.y - hub.1)) else panic("there's a signal")
+  expect tip.is_on_ray(hub, toward_beacon)
+}
