@@ -22,3 +22,19 @@ test "traveling along any heading leads to a point in that direction" {
 
   expect direction(middle, reached) == heading
 }
+
+// The proofs take `direction` on trust, so this tries it on every offset that a forest has room
+// for.
+test "the direction to any point is right to the nearest degree" {
+  (origin, half_a_degree) =
+    (Point { x: each(-1, 399), y: each(-1, 199) }, 0.5001.to_radians().tan())
+  for y in -1..200 {
+    for x in -1..400 {
+      (east, north) = (F64(x - origin.x), F64(origin.y - y))
+      angle = F64(direction(origin, Point { x, y })).to_radians()
+      ahead = east * angle.sin() + north * angle.cos()
+      aside = east * angle.cos() - north * angle.sin()
+      expect aside.abs() <= ahead * half_a_degree
+    }
+  }
+}
