@@ -68,6 +68,29 @@ test "seeds 33 and 94, whose clearings were more often in shadow than their tree
   expect_open_ground_to_help(deal(each(33, 94), usual).course)
 }
 
+test "the beacon is a good way from the start" (seed: Int) {
+  course = deal(seed, usual).course
+  expect not course.start.is_within(10, course.beacon)
+}
+
+test "a hunt is passed over unless two thirds of the clearings' middles are in sight" {
+  course = deal(0, usual).course
+  ground = course.woods.tiles().filter(tile => course.woods.is_walkable(tile))
+  lit = ground.first_where(tile => is_in_sight(course, tile)) else panic("some ground is lit")
+  dark = ground.first_where(tile => not is_in_sight(course, tile)) else panic("some is in shadow")
+
+  (lit_count, dark_count, is_enough) = each((4, 2, true), (5, 3, false))
+  middles = List<Tile>.filled(lit_count, lit) + List<Tile>.filled(dark_count, dark)
+
+  // The dealer also samples the echoes at random, so it gets several tries.
+  var rng = random.new(0), is_accepted = false
+  for _ in 0..20 {
+    if is_worth_hunting(edit rng, course, middles) { is_accepted = true }
+  }
+
+  expect is_accepted == is_enough
+}
+
 // The good solution takes bearings at a and b, and walks for 11 minutes.
 const open_field = """
   a.......B

@@ -70,6 +70,8 @@ test "the arrow beside the player is the one that's nearest to the antenna's hea
   expect glyphs_at(during_hunt(game), game.position) == ['@', glyph]
 }
 
+expect [0, 98, 99, 100].map(index => number_tag(index)) == ["01", "99", "00", "01"]
+
 fn tile_of(cell: ScreenCell) -> Tile { Tile { x: cell.column / 2, y: cell.row } }
 
 fn glyphs_at(sheet: Picture, tile: Tile) -> List<Char> {

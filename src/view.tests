@@ -152,6 +152,13 @@ test "after giving up, n deals a forest that fills the terminal" {
   expect player.state.game.woods().width == 40 and player.state.game.woods().height == 28
 }
 
+test "the seed after the last one is 0" {
+  var player = Player()
+  player.state.seed = 999_999
+  _ = player.press("qgn")
+  expect player.state.seed == 0 and player.state.game.status == :hunting
+}
+
 test "any keys can be pressed, and the beacon shows only once the hunt is over" (
   choices: List<u8>,
 ) {
