@@ -229,6 +229,11 @@ test "the map follows the player on a terminal that's too small for it" {
   for key in ("j".repeat(11) + "l".repeat(20)).chars { expect player.press("{key}").contains("@") }
 }
 
+test "a terminal that's too small for the map scrolls to the beacon afterward" {
+  var player = Player(size: (30, 8))
+  expect player.press("\r".repeat(8)).lines().any(line => line.char_list().first_items(10).has('◆'))
+}
+
 test "a screen of any size can be drawn" (columns: u8, rows: u8) {
   var player = Player(size: (Int(columns), Int(rows)))
   _ = player.press("")
