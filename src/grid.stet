@@ -106,14 +106,4 @@ proof fn dot_is_bounded(dot: Int, cross: Int, a: Int, b: Int, first: Int, second
   require first > 0, 0 <= a < first * first
   require second > 0, 0 <= b < second * second
   claim dot <= first * second
-
-  prove a * b <= (first * first) * (second * second)
-  prove cross * cross >= 0
-
-  root_is_bounded(dot, first * second)
-}
-
-proof fn root_is_bounded(n: Int, bound: Int) {
-  require bound >= 0, n * n <= bound * bound
-  claim n <= bound
 }

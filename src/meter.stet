@@ -159,8 +159,6 @@ pub proof fn clearings_are_louder(
 
   if muffled.loudest(heading) is some(weak) {
     radio.leaves_weaken(weak, clear.arrivals, open, leafy, beacon, listener)
-    prove muffled.level(heading) <= weak.strength
-    prove any strong in clear.arrivals { strong.strength >= weak.strength + 6 }
     prove every strong in clear.arrivals {
       any notches in 0..72 { clear.level(notches * compass.notch) >= strong.strength - 2 }
     } by {
@@ -203,5 +201,4 @@ proof fn nearest_notch_hears(heard: Reception, arrival: Arrival) {
 
   nearest = (arrival.direction + 2) / 5 % 72
   prove angle_between(nearest * compass.notch, arrival.direction) <= 2
-  prove heard.level(nearest * compass.notch) >= arrival.strength - 2
 }

@@ -107,10 +107,7 @@ pub fn arrivals(woods: Forest, beacon: Tile, listener: Tile) -> List<Arrival> {
       }
     }
 
-    spec before = found
     for at, side in Side.all {
-      invariant every arrival in found { is_real(arrival, woods, beacon, listener) }
-      invariant before.is_prefix_of(found)
       invariant every face: Face {
         if can_echo(face, woods, beacon, listener) and face.rock == rock and Int(face.side) < at {
           has_echo_from(found, face)
@@ -147,9 +144,13 @@ fn echo(woods: Forest, beacon: Tile, face: Face, listener: Tile) -> Arrival? {
     arrival.source == :echo(face) and is_real(arrival, woods, beacon, listener)
   }
 
-  // These are quick, and rule out most faces.
+  // The two quick tests below rule out only faces that the beacon can't see,
   proof a_face_in_sight_is_bare(face, beacon)
+
+  // or that the listener can't.
   proof a_face_in_sight_is_bare(face, listener)
+
+  // These are quick, and rule out most faces.
   if not face.looks_toward(beacon) or not face.looks_toward(listener) { return none }
   if woods.step(face.rock, face.side) is none { return none }
 

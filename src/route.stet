@@ -33,7 +33,6 @@ pub fn follow(woods: Forest, start: Tile, steps: [Side]) -> Walk? {
     invariant end_of(woods, start, steps[..at]) == walk.end
     invariant walk.seconds == seconds_of(woods, start, steps[..at])
 
-    proof first_steps_can_be_walked(woods, start, steps, at + 1)
     next = try woods.step(walk.end, side)
     walk = Walk { end: next, seconds: walk.seconds + effort.walking(woods.cover(next)) }
   }

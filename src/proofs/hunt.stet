@@ -51,7 +51,6 @@ fn walk_along(edit game: Hunt, steps: [Side]) {
   }
 
   for at, side in steps {
-    invariant identical(game.course, old game.course)
     invariant if is_in_reach {
       game.status is :hunting
         and route.end_of(woods, start, steps[..at]) == game.position
@@ -76,14 +75,12 @@ fn take_bearings(edit game: Hunt, actions: [Action]) {
   }
 
   for at, action in actions {
-    invariant identical(game.course, old game.course)
     invariant if is_in_time {
       game.status is :hunting
         and game.position == old game.position
         and game.seconds_left == daylight - time_on_bearings(actions[..at])
     }
 
-    prove time_on_bearings(actions[..at + 1]) <= time_on_bearings(actions)
     game.act(action)
   }
 }
