@@ -28,33 +28,61 @@ step through your bearings, tracing each echo back to the beacon, and `n` deals 
   that it reaches scatters a weaker echo. In a shadow you hear only echoes, or nothing.
 - The dial charts all that you've heard from this tile. A wide or ragged lobe that points at rock is
   likely an echo.
-- Leaves weaken the signal and flatten its peak. Clearings give sharp bearings, and are less often
-  in shadow.
+- Leaves weaken the signal and flatten its peak. Clearings give sharp bearings. In each forest
+  they're less often in shadow than trees or thickets are, but any one clearing may be.
 - Within four tiles of the beacon, with no rock between, the meter is pinned whichever way you point.
 
 ## What's proved, checked and tested
 **Proved**
-- Each signal that reaches you comes straight from the beacon, or by one bounce off a real rock, and
-  passes through no rock. If nothing is in the way, the direct signal does reach you.
-- Unless the meter is pinned, it reads 0 just when no signal arrives, and otherwise its loudest
-  heading points within 20° of one that does.
-- A bearing that's judged true points within 20° of a beacon that was in sight. One that's judged an
-  echo points within 20° of a rock that was in sight of both you and the beacon.
-- A bearing records where you stood and how the antenna pointed, and never changes.
-- You're never in rock or off the map. Daylight never comes back, and a step or a new heading always
-  costs some.
-- You win just when you search on or next to the beacon. The debrief that reveals it is given only
-  once the hunt is over.
+- The signal
+  - Each signal that reaches you comes straight from the beacon, or by one bounce off a real rock,
+    and passes through no rock. Only a rock that its line touches can stop it.
+  - None is left out. You get the direct signal if nothing is in the way, and an echo from every rock
+    face that's in sight of both you and the beacon.
+  - The meter is pinned when the beacon is in sight and within four tiles. Anywhere else, it reads 0
+    just when no signal arrives, and otherwise its loudest heading points within 20° of one that
+    does. If the beacon is in sight, that one is the beacon, and never an echo.
+- Open ground, where there's a signal and the meter isn't pinned
+  - A clearing's peak is louder than it would be if that same tile had trees or a thicket.
+  - With the beacon in sight, the loudest heading in a clearing is within 2° of it. Under leaves,
+    every heading within 8° of it is as loud as any.
+- The hunt
+  - Each action uses just the daylight in the table above, or all that's left. Walking into a cliff
+    or the edge uses none, and daylight never comes back.
+  - You move a tile at a time, only by walking, and are never in rock or off the map. Only a turn
+    moves the antenna, and by just the angle that's asked for.
+  - A bearing records where you stood and how the antenna pointed, and never changes.
+  - You win just when you search on or next to the beacon.
+  - The dealer's walk (see below) wins when it's played, with any turns and plots at its two spots
+    that add up to less than 40 minutes.
+- The hidden beacon
+  - The debrief that reveals it is given only once the hunt is over.
+  - Take two hunts that differ only in where the beacon is. The maps that are drawn during them are
+    the same in every glyph and color, and so are the panels if the meter's readings are the same.
+    The daylight that you start with depends only on the forest's size.
+- The debrief
+  - A bearing that's judged true points within 20° of a beacon that was in sight. One that's judged
+    an echo points within 20° of a rock that was in sight of both you and the beacon. One is a stray
+    only if there was no signal, or the loudest at its heading came from more than 20° away.
+  - Its shadow is just the tiles that rock hides from the beacon.
 
-These rely on the compass direction between two points, which is only tested.
+**Where the proofs stop.** They take on trust the compass direction between two points, which is
+tested on every offset that fits in the largest forest, and a few small tested helpers, such as
+where a tile's center is. They cover calls that return, and don't rule out a panic. Apart from
+hiding the beacon, they end before anything is drawn.
 
-**Checked on every deal:** there's a walk to the beacon that leaves 40 minutes to spare, by way of
-two spots in clearings whose true bearings cross at 30° to 150°.
+**Checked on every deal.** The dealer draws forests until one passes, and it's proved to deal no
+other.
+- There's a walk to the beacon that leaves 40 minutes to spare, by way of two spots in clearings
+  whose true bearings cross at 30° to 150°.
+- A greater share of the clearing tiles are in sight of the beacon than of the tree tiles, or of the
+  thicket tiles. The lead may be small, and a walk to a clearing can still take you into a shadow.
+- There's some signal at the start.
 
 **Only tested**
-- Which echoes are heard, how loud each signal is, and that the beacon is louder than its echoes.
-- That open ground helps.
-- All of the screen and the keys, including that drawn lines run the way the antenna pointed, and
-  that the beacon isn't drawn early.
-- That the dealer finds a forest, that its walk wins when it's played, and that a simulated player
-  with only the map and the meter usually wins.
+- The meter's actual numbers, and that the signal fades with distance.
+- The keys, and all that's drawn: that lines, the dial's spokes and its needle run the way the
+  antenna pointed, and the revealed map's lines, colors, shadows and traces of echoes.
+- That the whole screen, with its notices and dialogs, doesn't give the beacon away.
+- That the dealer finds a forest, that the beacon is a good way off, and that a simulated player with
+  only the map and the meter usually wins.
