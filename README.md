@@ -37,8 +37,8 @@ step through your bearings, tracing each echo back to the beacon, and `n` deals 
 - The signal
   - Each signal that reaches you comes straight from the beacon, or by one bounce off a real rock,
     and passes through no rock. Only a rock that its line touches can stop it.
-  - None is left out. You get the direct signal if nothing is in the way, and an echo from every rock
-    face that's in sight of both you and the beacon.
+  - None is left out. You get the direct signal if nothing is in the way, and an echo from every
+    rock face that's in sight of both you and the beacon.
   - The meter is pinned when the beacon is in sight and within four tiles. Anywhere else, it reads 0
     just when no signal arrives, and otherwise its loudest heading points within 20° of one that
     does. If the beacon is in sight, that one is the beacon, and never an echo.
@@ -62,8 +62,8 @@ step through your bearings, tracing each echo back to the beacon, and `n` deals 
     The daylight that you start with depends only on the forest's size.
 - The debrief
   - A bearing that's judged true points within 20° of a beacon that was in sight. One that's judged
-    an echo points within 20° of a rock that was in sight of both you and the beacon. One is a stray
-    only if there was no signal, or the loudest at its heading came from more than 20° away.
+    an echo points within 20° of a rock that was in sight of both you and the beacon. One is a
+    stray only if there was no signal, or the loudest at its heading came from more than 20° away.
   - Its shadow is just the tiles that rock hides from the beacon.
 
 **Where the proofs stop.** They take on trust the compass direction between two points, which is
@@ -84,5 +84,5 @@ other.
 - The keys, and all that's drawn: that lines, the dial's spokes and its needle run the way the
   antenna pointed, and the revealed map's lines, colors, shadows and traces of echoes.
 - That the whole screen, with its notices and dialogs, doesn't give the beacon away.
-- That the dealer finds a forest, that the beacon is a good way off, and that a simulated player with
-  only the map and the meter usually wins.
+- That the dealer finds a forest, that the beacon is a good way off, and that a simulated player
+  with only the map and the meter usually wins.
