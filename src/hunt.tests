@@ -113,6 +113,30 @@ test "the debrief tells an echo, a stray and a true bearing apart" {
   expect truth.shadow.has(Tile { x: 0, y: 3 }) and not truth.shadow.has(Tile { x: 0, y: 5 })
 }
 
+// The meter is pinned at a, and the cliff's echo comes from about 055°.
+const close_by = """
+  ..###..
+  .......
+  a.B....
+  """
+
+// What the last of these actions, which has to plot a bearing, is afterward said to have been on.
+fn last_source(drawing: Str, actions: [Action]) -> Source? {
+  var game = Hunt.new(sketch.course_of(drawing))
+  for action in actions { game.act(action) }
+  game.act(:give_up)
+  (game.debrief()?.verdicts.last() else panic("a bearing was plotted")).source
+}
+
+test "no cliff is blamed for a line that was plotted while the beacon pinned the meter" {
+  expect last_source(close_by, [:turn(11), :plot]) is none
+  expect last_source(close_by, [:turn(18), :plot]) == :beacon
+}
+
+test "a line from the beacon's own tile is true whichever way it points" {
+  expect last_source(close_by, east(2) + [:turn(each(0, 18, 36, 54)), :plot]) == :beacon
+}
+
 test "all over a dealt forest, the loudest direction is the beacon unless a cliff hides it" {
   course = dealer.deal(each(0..6), Extent { width: 30, height: 22 }).course
   for spot in course.woods.tiles().filter(tile => course.woods.is_walkable(tile)) {
