@@ -219,6 +219,10 @@ pub fn Hunt.debrief(self) -> Debrief? {
   }
 
   claim if result is some(truth) {
+    every verdict in truth.verdicts { is_right_if_pinned(verdict, @course.woods, @course.beacon) }
+  }
+
+  claim if result is some(truth) {
     every tile in @course.woods.tiles() {
       truth.shadow.has(tile) == not @course.woods.is_clear(@course.beacon.center(), tile.center())
     }
@@ -238,6 +242,7 @@ pub fn Hunt.debrief(self) -> Debrief? {
 fn judge(bearing: Bearing, woods: Forest, beacon: Tile) -> Verdict {
   require woods.has(bearing.from)
   claim result.bearing == bearing and is_truthful(result, woods, beacon)
+  claim is_right_if_pinned(result, woods, beacon)
   claim result.source
     == meter.reception_at(woods, beacon, bearing.from).source_along(bearing.heading)
 
@@ -259,6 +264,18 @@ spec fn is_truthful(verdict: Verdict, woods: Forest, beacon: Tile) -> Bool {
       and woods.is_clear(beacon.center(), face.middle())
       and woods.is_clear(face.middle(), from)
       and points_at(verdict.bearing, face.middle())
+  }
+}
+
+// A pinned meter shows nothing but the beacon, so no cliff is to blame for a line that's plotted
+// there. It's true if it points at the beacon or starts on it, and is otherwise a stray.
+spec fn is_right_if_pinned(verdict: Verdict, woods: Forest, beacon: Tile) -> Bool {
+  bearing = verdict.bearing
+  if not meter.is_overloaded(woods, beacon, bearing.from) { return true }
+  if bearing.from == beacon or points_at(bearing, beacon.center()) {
+    verdict.source == :beacon
+  } else {
+    verdict.source is none
   }
 }
 
