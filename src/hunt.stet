@@ -212,9 +212,11 @@ pub fn Hunt.debrief(self) -> Debrief? {
   // A bearing is judged by what the meter picked up, so a good one isn't written off as a stray.
   claim if result is some(truth) {
     every verdict in truth.verdicts {
-      verdict.source
-        == meter.reception_at(@course.woods, @course.beacon, verdict.bearing.from)
-          .source_along(verdict.bearing.heading)
+      if verdict.bearing.from != @course.beacon {
+        verdict.source
+          == meter.reception_at(@course.woods, @course.beacon, verdict.bearing.from)
+            .source_along(verdict.bearing.heading)
+      }
     }
   }
 
@@ -240,26 +242,28 @@ pub fn Hunt.debrief(self) -> Debrief? {
 }
 
 fn judge(bearing: Bearing, woods: Forest, beacon: Tile) -> Verdict {
-  require woods.has(bearing.from)
+  require woods.has(bearing.from), woods.is_walkable(beacon)
   claim result.bearing == bearing and is_truthful(result, woods, beacon)
   claim is_right_if_pinned(result, woods, beacon)
-  claim result.source
-    == meter.reception_at(woods, beacon, bearing.from).source_along(bearing.heading)
+  claim if bearing.from != beacon {
+    result.source == meter.reception_at(woods, beacon, bearing.from).source_along(bearing.heading)
+  }
 
+  // There's no direction to the beacon from its own tile, but every line from there meets it.
+  if bearing.from == beacon { return Verdict { bearing, source: :beacon } }
   Verdict {
     bearing,
     source: meter.reception_at(woods, beacon, bearing.from).source_along(bearing.heading),
   }
 }
 
-// A line that's called true points at a beacon that was in sight. One that's called an echo points
+// A line that's called true meets a beacon that was in sight. One that's called an echo points
 // at a real cliff, which was in sight of both the beacon and the player.
 spec fn is_truthful(verdict: Verdict, woods: Forest, beacon: Tile) -> Bool {
   from = verdict.bearing.from.center()
   match verdict.source {
     none => true
-    some(:beacon) =>
-      woods.is_clear(beacon.center(), from) and points_at(verdict.bearing, beacon.center())
+    some(:beacon) => woods.is_clear(beacon.center(), from) and meets(verdict.bearing, beacon)
     some(:echo(face)) => woods.rocks.has(face.rock)
       and woods.is_clear(beacon.center(), face.middle())
       and woods.is_clear(face.middle(), from)
@@ -268,15 +272,15 @@ spec fn is_truthful(verdict: Verdict, woods: Forest, beacon: Tile) -> Bool {
 }
 
 // A pinned meter shows nothing but the beacon, so no cliff is to blame for a line that's plotted
-// there. It's true if it points at the beacon or starts on it, and is otherwise a stray.
+// there. It's true if it meets the beacon, and is otherwise a stray.
 spec fn is_right_if_pinned(verdict: Verdict, woods: Forest, beacon: Tile) -> Bool {
   bearing = verdict.bearing
   if not meter.is_overloaded(woods, beacon, bearing.from) { return true }
-  if bearing.from == beacon or points_at(bearing, beacon.center()) {
-    verdict.source == :beacon
-  } else {
-    verdict.source is none
-  }
+  if meets(bearing, beacon) { verdict.source == :beacon } else { verdict.source is none }
+}
+
+spec fn meets(bearing: Bearing, tile: Tile) -> Bool {
+  bearing.from == tile or points_at(bearing, tile.center())
 }
 
 spec fn points_at(bearing: Bearing, target: grid.Point) -> Bool {

@@ -55,11 +55,17 @@ fn through_antenna(arrival: Arrival, cover: Cover, heading: Degrees) -> Level {
   max(arrival.strength - off_nose, arrival.strength / 8)
 }
 
+// Where the beacon swamps the receiver, it drowns out every echo, whichever way the antenna points.
+fn Reception.loudness(self, arrival: Arrival, heading: Degrees) -> Level {
+  if @is_overloaded and arrival.source is :beacon { return full_scale }
+  through_antenna(arrival, @cover, heading)
+}
+
 fn Reception.loudest(self, heading: Degrees) -> Arrival? {
   claim (result is none) == @arrivals.is_empty()
   claim if result is some(chosen) { @arrivals.has(chosen) and @none_is_louder(chosen, heading) }
 
-  @arrivals.max_by(arrival => through_antenna(arrival, @cover, heading))
+  @arrivals.max_by(arrival => @loudness(arrival, heading))
 }
 
 pub fn Reception.level(self, heading: Degrees) -> Level {
@@ -93,9 +99,7 @@ pub fn Reception.source_along(self, heading: Degrees) -> Source? {
 }
 
 spec fn Reception.none_is_louder(self, arrival: Arrival, heading: Degrees) -> Bool {
-  every other in @arrivals {
-    through_antenna(other, @cover, heading) <= through_antenna(arrival, @cover, heading)
-  }
+  every other in @arrivals { @loudness(other, heading) <= @loudness(arrival, heading) }
 }
 
 // A player who finds the loudest heading is pointing at the beacon or at a cliff that echoes it.
