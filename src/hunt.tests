@@ -137,6 +137,17 @@ test "a line from the beacon's own tile is true whichever way it points" {
   expect last_source(close_by, east(2) + [:turn(each(0, 18, 36, 54)), :plot]) == :beacon
 }
 
+test "a line that points at one of two equally loud signals is a bearing on that one" {
+  // The other is more than 20° away in the first forest, and on another cliff in the second.
+  (seed, notches, face) = each(
+    (13, i8(5), radio.Face { rock: Tile { x: 15, y: 13 }, side: :west }),
+    (120, i8(51), radio.Face { rock: Tile { x: 16, y: 19 }, side: :north }),
+  )
+  var game = Hunt.new(dealer.deal(seed, Extent { width: 30, height: 22 }).course)
+  for action in [Action.turn(notches), :plot, :give_up] { game.act(action) }
+  expect game.debrief()?.verdicts.first()?.source == :echo(face)
+}
+
 test "all over a dealt forest, the loudest direction is the beacon unless a cliff hides it" {
   course = dealer.deal(each(0..6), Extent { width: 30, height: 22 }).course
   for spot in course.woods.tiles().filter(tile => course.woods.is_walkable(tile)) {
