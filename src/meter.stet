@@ -94,6 +94,16 @@ pub fn Reception.source_along(self, heading: Degrees) -> Source? {
     }
   }
 
+  // A line that's aimed at a signal isn't put down to another that's no louder and further off.
+  claim every aimed_at in @arrivals {
+    off_line = angle_between(heading, aimed_at.direction)
+    if off_line <= 20 and @none_is_louder(aimed_at, heading) {
+      any named in @arrivals {
+        result == named.source and angle_between(heading, named.direction) <= off_line
+      }
+    }
+  }
+
   arrival = try @loudest(heading)
   if angle_between(heading, arrival.direction) <= aim_tolerance { arrival.source } else { none }
 }
