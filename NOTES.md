@@ -31,9 +31,10 @@
 - The meter stays live during a walk, and the dial is cleared at each step.
 - The beacon is a good way from the start, where there's always some signal. It's in sight of the
   middles of at least two thirds of the clearings.
-- A bearing is judged by the signal that was loudest at its heading. It's a stray if that came from
-  more than 20° away, or if there was none. Where the meter is pinned, that signal is always the
-  beacon's, and any line from the beacon's own tile is true.
+- A bearing is judged by the signal that was loudest at its heading, and in a tie, by the one that's
+  nearest to the line. It's a stray if that came from more than 20° away, or if there was none.
+  Where the meter is pinned, that signal is always the beacon's, and any line from the beacon's own
+  tile is true.
 - Lines can't be erased. Their tags on the map show the last two digits of their numbers.
 - A hunt that's lost or given up scores 0. Nothing is saved.
 - Seeds run from 0 to 999999, and `n` takes the next one.

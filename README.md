@@ -64,6 +64,7 @@ step through your bearings, tracing each echo back to the beacon, and `n` deals 
   - A bearing that's judged true points within 20° of a beacon that was in sight. One that's judged
     an echo points within 20° of a rock that was in sight of both you and the beacon. One is a
     stray only if there was no signal, or the loudest at its heading came from more than 20° away.
+    If several were equally loud, the one that's nearest to the line counts.
   - One that's plotted with the meter pinned is never an echo. It's true if it points within 20° of
     the beacon, and otherwise a stray. From the beacon's own tile, any direction counts as true.
   - Its shadow is just the tiles that rock hides from the beacon.

@@ -61,11 +61,14 @@ fn Reception.loudness(self, arrival: Arrival, heading: Degrees) -> Level {
   through_antenna(arrival, @cover, heading)
 }
 
+// Of those that are equally loud, it's the one that the antenna points nearest to.
 fn Reception.loudest(self, heading: Degrees) -> Arrival? {
   claim (result is none) == @arrivals.is_empty()
   claim if result is some(chosen) { @arrivals.has(chosen) and @none_is_louder(chosen, heading) }
 
-  @arrivals.max_by(arrival => @loudness(arrival, heading))
+  @arrivals.max_by(
+    arrival => (@loudness(arrival, heading), -angle_between(heading, arrival.direction))
+  )
 }
 
 pub fn Reception.level(self, heading: Degrees) -> Level {
