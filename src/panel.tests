@@ -1,3 +1,6 @@
+import ./dealer
+import ./forest { Forest }
+import ./grid { Tile }
 import ./readback { ScreenDot }
 import ./sketch
 
@@ -78,4 +81,23 @@ test "after a full sweep, each spoke is as long as its reading, and the lobe poi
   spokes = dots_of(game).filter(dot => dot.cell.ink == palette.green.color())
   tip = spokes.max_by(dot => (dot.x - hub.0).hypot(dot.y - hub.1)) else panic("there's a signal")
   expect tip.is_on_ray(hub, toward_beacon)
+}
+
+test "a strong signal's lobe comes to a point in the largest forest" {
+  var game = Hunt(dealer.Course {
+    woods: Forest.filled(200, 100, :clearing),
+    start: Tile { x: 0, y: 0 },
+    beacon: Tile { x: 5, y: 0 },
+    daylight: 3600,
+  })
+
+  for notches in [i8(18), 2, 34] { game.act(:turn(notches)) }
+  expect game.readings().swept[1..3] == [(90, 97), (100, 87)]
+
+  // The rim is further out than any spoke, and 10 points are worth a dot and a half.
+  tips = [90, 100].map(heading => {
+    reaches_along(dots_of(game), heading).last_where(reach => reach < 16.0) else panic("it's drawn")
+  })
+
+  expect tips[0] - tips[1] >= 1.5
 }
