@@ -101,3 +101,16 @@ test "a strong signal's lobe comes to a point in the largest forest" {
 
   expect tips[0] - tips[1] >= 1.5
 }
+
+fn dots_on_dial(swept: List<(Degrees, meter.Level)>) -> Int {
+  var sheet = Picture(columns, 22, palette.casing)
+  dial(edit sheet, 3, 45, Readings { now: 0, swept })
+  readback.dots_of(sheet).size
+}
+
+test "every reading's spoke is its share of a pinned meter's, to within a dot" {
+  (heading, level) = (each(0, 90, 180, 270), each(0..=meter.full_scale))
+  bare = dots_on_dial([])
+  (spoke, pinned) = (dots_on_dial([(heading, level)]) - bare, dots_on_dial([(heading, 100)]) - bare)
+  expect pinned == 16 and (F64(spoke) - F64(pinned * level) / 100.0).abs() < 1.0
+}
