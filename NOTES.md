@@ -28,7 +28,8 @@
   to 5 minutes. It gives no clue to where the beacon is.
 - An action that's begun in daylight is finished, so the last search can still win.
 - Walking into a cliff or the edge of the map takes no time.
-- The meter stays live during a walk, and the dial is cleared at each step.
+- The meter stays live during a walk, and the dial is cleared at each step. A spoke's length is in
+  proportion to its reading, so only a pinned meter's reach the rim.
 - The beacon is a good way from the start, where there's always some signal. It's in sight of the
   middles of at least two thirds of the clearings.
 - A bearing is judged by the signal that was loudest at its heading, and in a tie, by the one that's

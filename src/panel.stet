@@ -141,8 +141,7 @@ fn dial(edit sheet: Picture, top: Int, heading: Degrees, readings: Readings) {
   sheet.write(columns - 1, top + 4, "E", palette.muted)
 }
 
-// Only a pinned meter reads much above 80, so that's the rim.
-fn spoke_length(level: meter.Level) -> Int { min(level, 80) * dial_radius / 80 }
+fn spoke_length(level: meter.Level) -> Int { level * dial_radius / meter.full_scale }
 
 fn legend(edit sheet: Picture, row: Int, terrain: Terrain, note: Str) {
   entry(edit sheet, row, "   {terrain.name}", note, palette.muted)

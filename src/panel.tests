@@ -21,12 +21,12 @@ fn dots_of(game: Hunt) -> List<ScreenDot> { readback.dots_of(during_hunt(game, 2
 
 fn places_of(game: Hunt) -> List<(F64, F64)> { dots_of(game).map(dot => (dot.x, dot.y)) }
 
-// Whether a dot is part of the needle, or of a spoke with a dot for each 5 points of its reading.
+// Whether a dot is part of the needle, or of a spoke that has 16 dots at a reading of 100.
 fn is_explained(dot: ScreenDot, game: Hunt) -> Bool {
   radius = (dot.x - hub.0).hypot(dot.y - hub.1)
   (dot.is_on_ray(hub, game.heading) and 11.0 < radius < 18.0)
     or game.readings().swept
-      .any(((heading, level)) => dot.is_on_ray(hub, heading) and radius <= F64(level) / 5.0)
+      .any(((heading, level)) => dot.is_on_ray(hub, heading) and radius <= F64(level) * 0.16)
 }
 
 fn reaches_along(dots: [ScreenDot], heading: Degrees) -> List<F64> {
@@ -48,7 +48,7 @@ fn expect_a_true_dial(game: Hunt) {
 
   for (heading, level) in game.readings().swept {
     reaches = reaches_along(dots, heading)
-    for length in 1..level / 5 {
+    for length in 1..level * 16 / 100 {
       expect reaches.any(reach => (reach - F64(length)).abs() <= 1.3)
     }
   }
