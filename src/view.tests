@@ -229,6 +229,11 @@ test "the map follows the player on a terminal that's too small for it" {
   for key in ("j".repeat(11) + "l".repeat(20)).chars { expect player.press("{key}").contains("@") }
 }
 
+test "the meter can be seen in a short pane, such as an editor's" {
+  var player = Player(size: (100, 14))
+  expect player.press("dddd").contains("Signal          {player.state.game.readings().now}")
+}
+
 test "a terminal that's too small for the map scrolls to the beacon afterward" {
   var player = Player(size: (30, 8))
   expect player.press("\r".repeat(8)).lines().any(line => line.char_list().first_items(10).has('◆'))
