@@ -234,6 +234,21 @@ test "the meter can be seen in a short pane, such as an editor's" {
   expect player.press("dddd").contains("Signal          {player.state.game.readings().now}")
 }
 
+test "a terminal with 9 rows or more shows the daylight and all of the meter" {
+  var player = Player(size: (each(30, 100), each(9..=24)))
+  screen = player.press("ddddd")
+  for text in [
+    "Daylight   0:59:10",
+    "Antenna       075°",
+    "Signal          49",
+    " ████████▉",
+    "Best so far     53",
+    "Open ground: sharp",
+  ] {
+    expect screen.contains(text)
+  }
+}
+
 test "a terminal that's too small for the map scrolls to the beacon afterward" {
   var player = Player(size: (30, 8))
   expect player.press("\r".repeat(8)).lines().any(line => line.char_list().first_items(10).has('◆'))
