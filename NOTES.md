@@ -24,6 +24,8 @@
 ## Other rules that a player would notice
 - A forest is from 24 by 16 to 200 by 100 tiles, and a tile is two columns wide. If the window is
   too small for it, the map scrolls. Resizing doesn't change a hunt that has begun.
+- With fewer than 19 rows, the meter moves above the dial, which may be cut off. All of the meter
+  shows down to 9 rows.
 - Daylight is 40 minutes, plus a minute for each tile of the forest's width and height, rounded down
   to 5 minutes. It gives no clue to where the beacon is.
 - An action that's begun in daylight is finished, so the last search can still win.

@@ -14,7 +14,8 @@ pub const columns = 20
 // A blank column is left on each side.
 const inner = columns - 2
 
-// The legend comes last, since a short terminal cuts it off.
+// The legend comes last, since a short terminal cuts it off. If the dial would push any of the
+// meter off too, the meter goes above it.
 pub fn during_hunt(game: Hunt, rows: Size) -> Picture {
   var sheet = Picture(columns, rows, palette.casing)
   light = if 5 * game.seconds_left <= game.daylight() { palette.red } else { palette.amber }
@@ -22,15 +23,21 @@ pub fn during_hunt(game: Hunt, rows: Size) -> Picture {
   bar(edit sheet, 1, game.seconds_left, game.daylight(), light)
 
   readings = game.readings()
-  dial(edit sheet, 3, game.heading, readings)
-  entry(edit sheet, 12, "Antenna", compass.label(game.heading), palette.white)
+  (dial_top, meter_top) = if rows >= 17 { (3, 12) } else { (8, 2) }
+  dial(edit sheet, dial_top, game.heading, readings)
+  entry(edit sheet, meter_top, "Antenna", compass.label(game.heading), palette.white)
 
   needle = if readings.now == meter.full_scale { palette.red } else { palette.green }
-  entry(edit sheet, 13, "Signal", "{readings.now}", needle)
-  bar(edit sheet, 14, readings.now, meter.full_scale, needle)
+  entry(edit sheet, meter_top + 1, "Signal", "{readings.now}", needle)
+  bar(edit sheet, meter_top + 2, readings.now, meter.full_scale, needle)
   loudest = readings.swept.map(((_, level)) => level).max() else readings.now
-  entry(edit sheet, 15, "Best so far", "{loudest}", palette.text)
-  sheet.write(1, 16, conditions(readings.now, game.woods().cover(game.position)), palette.text)
+  entry(edit sheet, meter_top + 3, "Best so far", "{loudest}", palette.text)
+  sheet.write(
+    1,
+    meter_top + 4,
+    conditions(readings.now, game.woods().cover(game.position)),
+    palette.text,
+  )
 
   for index, cover in Cover.all {
     legend(edit sheet, 18 + index, map_view.terrain_under(cover), "{effort.walking(cover)}s")
