@@ -8,10 +8,10 @@ import ./landscape { Extent }
 import ./meter
 import ./route
 
-// Sweeps in steps of 30°, then finely around the best, and plots the middle of the peak.
+// Sweeps in steps of 15°, then finely around the best, and plots the middle of the peak.
 fn take_bearing(edit game: Hunt) {
   if game.readings().now is 0 | 100 { return }
-  for _ in 0..11 { game.act(:turn(6)) }
+  for _ in 0..23 { game.act(:turn(3)) }
   turn_to(edit game, compass.turned(loudest_headings(game)[0], -20))
   for _ in 0..8 { game.act(:turn(1)) }
 
@@ -27,8 +27,13 @@ fn loudest_headings(game: Hunt) -> List<Degrees> {
   swept.filter(((_, level)) => level == peak).map(((heading, _)) => heading)
 }
 
+// A key turns the antenna by 15° or 5°, and each press takes time.
 fn turn_to(edit game: Hunt, heading: Degrees) {
-  game.act(:turn(i8((heading - game.heading) / compass.notch)))
+  while game.heading != heading and game.status is :hunting {
+    clockwise = compass.turned(heading, 180 - game.heading) - 180
+    notches = if clockwise.abs() >= 10 { 3 } else { 1 }
+    game.act(:turn(i8(clockwise.sign() * notches)))
+  }
 }
 
 // How badly the lines miss a tile. One that misses widely, or crosses rock, may just be an echo.
