@@ -3,10 +3,20 @@
 ## Open questions about the spec
 - **What is "open ground"?** Here it's a clearing. It helps in two ways: the signal there is louder
   and sharper than under leaves, and in each forest a greater share of the clearing tiles hear the
-  beacon directly than of the tree tiles, or of the thicket tiles. The lead may be small. A clearing
-  can still be in a cliff's shadow, or echoes would be too easy to avoid.
+  beacon directly than of the tree tiles, or of the thicket tiles. A clearing can still be in a cliff's
+  shadow, or echoes would be too easy to avoid.
+- **Should the clearings' lead have a minimum?** Here it has none. At 80 by 24 it's typically 15
+  percentage points, but under 5 in one forest in seven. From a shaded start under leaves, the
+  nearest clearing tile is shaded too about two times in three. A minimum would change the forests
+  that some seeds deal.
 - **Is a badly aimed line a "false bearing"?** Here it isn't. The player may plot in any direction,
   and a line that points at no signal is revealed as *stray*. No cliff is blamed for it.
+- **Should a line that misses the beacon by up to 20° be called true?** Here it is. In a thicket,
+  even the loudest heading can be 15° off with no cliff to explain it, which is 5 tiles at a range
+  of 20. The debrief could give such a line a verdict of its own, such as *blurred*.
+- **Should the revealed map scroll to the chosen bearing?** Here it stays on the beacon, so in a
+  window that's smaller than the forest, a line or its marked cliff can be out of view. It could
+  follow the choice, or have keys to pan it.
 
 ## Rules that must always hold
 1. **The meter never lies.** All that I hear comes straight from the beacon or by one bounce off a
@@ -31,7 +41,7 @@
 - An action that's begun in daylight is finished, so the last search can still win.
 - Walking into a cliff or the edge of the map takes no time.
 - The meter stays live during a walk, and the dial is cleared at each step. A spoke's length is in
-  proportion to its reading, so only a pinned meter's reach the rim.
+  proportion to its reading, so only a pinned meter's spokes reach the rim.
 - The beacon is a good way from the start, where there's always some signal. It's in sight of the
   middles of at least two thirds of the clearings.
 - A bearing is judged by the signal that was loudest at its heading, and in a tie, by the one that's

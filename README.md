@@ -85,7 +85,8 @@ other.
 **Only tested**
 - The meter's actual numbers, and that the signal fades with distance.
 - The keys, and all that's drawn: that lines, the dial's spokes and its needle run the way the
-  antenna pointed, and the revealed map's lines, colors, shadows and traces of echoes.
+  antenna pointed, that the panel and the spokes' lengths show the meter's readings, and the
+  revealed map's lines, colors, shadows and traces of echoes.
 - That the whole screen, with its notices and dialogs, doesn't give the beacon away.
 - That the dealer finds a forest, that the beacon is a good way off, and that a simulated player
   with only the map and the meter usually wins.
