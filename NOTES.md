@@ -3,8 +3,8 @@
 ## Open questions about the spec
 - **What is "open ground"?** Here it's a clearing. It helps in two ways: the signal there is louder
   and sharper than under leaves, and in each forest a greater share of the clearing tiles hear the
-  beacon directly than of the tree tiles, or of the thicket tiles. A clearing can still be in a cliff's
-  shadow, or echoes would be too easy to avoid.
+  beacon directly than of the tree tiles, or of the thicket tiles. A clearing can still be in a
+  cliff's shadow, or echoes would be too easy to avoid.
 - **Should the clearings' lead have a minimum?** Here it has none. At 80 by 24 it's typically 15
   percentage points, but under 5 in one forest in seven. From a shaded start under leaves, the
   nearest clearing tile is shaded too about two times in three. A minimum would change the forests
