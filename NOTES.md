@@ -1,22 +1,7 @@
 # Notes
 
 ## Open questions about the spec
-- **What is "open ground"?** Here it's a clearing. It helps in two ways: the signal there is louder
-  and sharper than under leaves, and in each forest a greater share of the clearing tiles hear the
-  beacon directly than of the tree tiles, or of the thicket tiles. A clearing can still be in a
-  cliff's shadow, or echoes would be too easy to avoid.
-- **Should the clearings' lead have a minimum?** Here it has none. At 80 by 24 it's typically 15
-  percentage points, but under 5 in one forest in seven. From a shaded start under leaves, the
-  nearest clearing tile is shaded too about two times in three. A minimum would change the forests
-  that some seeds deal.
-- **Is a badly aimed line a "false bearing"?** Here it isn't. The player may plot in any direction,
-  and a line that points at no signal is revealed as *stray*. No cliff is blamed for it.
-- **Should a line that misses the beacon by up to 20° be called true?** Here it is. In a thicket,
-  even the loudest heading can be 15° off with no cliff to explain it, which is 5 tiles at a range
-  of 20. The debrief could give such a line a verdict of its own, such as *blurred*.
-- **Should the revealed map scroll to the chosen bearing?** Here it stays on the beacon, so in a
-  window that's smaller than the forest, a line or its marked cliff can be out of view. It could
-  follow the choice, or have keys to pan it.
+None.
 
 ## Rules that must always hold
 1. **The meter never lies.** All that I hear comes straight from the beacon or by one bounce off a
@@ -30,8 +15,14 @@
 5. **A plotted line runs from where I stood, the way the antenna pointed,** and stays there.
 6. **Walking and listening use up daylight,** which never comes back, and I never walk through rock.
 7. **The beacon stays hidden until the hunt is over,** and I win just when I search where it is.
+8. **The log shows what the meter really showed when I plotted,** and only my call on an entry can
+   ever change.
+9. **Until the hunt is over, nothing tells me whether a call is right.**
+10. **A call never changes a reading, a verdict, the daylight or where a line runs.**
 
 ## Other rules that a player would notice
+- "Open ground" is a clearing. A clearing can still be in a cliff's shadow, and the clearings' lead
+  over trees and thickets has no minimum.
 - A forest is from 24 by 16 to 200 by 100 tiles, and a tile is two columns wide. If the window is
   too small for it, the map scrolls. Resizing doesn't change a hunt that has begun.
 - With fewer than 19 rows, the meter moves above the dial, which may be cut off. All of the meter
@@ -48,6 +39,23 @@
   nearest to the line. It's a stray if that came from more than 20° away, or if there was none.
   Where the meter is pinned, that signal is always the beacon's, and any line from the beacon's own
   tile is true.
+- A badly aimed line is a stray, and no cliff is blamed for it. A line on the beacon's signal is
+  true even if it misses by 20°.
+- The revealed map stays on the beacon, whichever bearing is chosen.
 - Lines can't be erased. Their tags on the map show the last two digits of their numbers.
-- A hunt that's lost or given up scores 0. Nothing is saved.
+- The log opens only once there's a bearing, with the newest chosen, and the choice wraps round.
+  While it's open, I can't walk, turn, plot or search, but help and leaving work.
+- The log shows the chosen bearing's ground and dial, and the map picks out its line and scrolls to
+  its tile. The chosen entry shows down to 9 rows, where the dial may be cut off.
+- A new bearing is uncalled. With the log shut, a call goes to the newest. The log and calls use no
+  daylight, and a call can be changed until the hunt ends.
+- A line that's called an echo is faint and broken, and never hides another line.
+- A call doesn't count if the meter was pinned, or if an earlier bearing whose call counts was
+  plotted within three tiles, both across and down, and points within 20° of it. The log marks such
+  a call, and says why for the chosen one.
+- A call that counts earns 25 if it's the bearing's verdict, and otherwise loses 25. The sum is held
+  between −200 and 200, and added to a winning score.
+- After any hunt, the list shows each call as right, wrong or not counted, and how many of those
+  that count were right. A win shows its parts: the find, the daylight and the calls.
+- A hunt that's lost or given up scores 0, whatever its calls. Nothing is saved.
 - Seeds run from 0 to 999999, and `n` takes the next one.
