@@ -3,7 +3,7 @@
 import ./compass { Degrees }
 import ./dealer
 import ./grid { Tile }
-import ./hunt { Bearing, Hunt }
+import ./hunt { Hunt }
 import ./landscape { Extent }
 import ./meter
 import ./route

@@ -4,7 +4,8 @@ import ./dealer { Course }
 import ./effort
 import ./forest { Forest }
 import ./grid { Side, Tile }
-import ./meter { Level, Reception }
+import ./logbook { Bearing, Line, Readings }
+import ./meter { Reception }
 import ./radio { Source }
 import ./route
 
@@ -16,7 +17,6 @@ pub const search_radius = 1
 // A turn is in notches, clockwise.
 pub type Action = walk(Side) | turn(i8) | plot | search | give_up
 pub type Status = hunting | found | benighted | gave_up
-pub data Bearing { from: Tile, heading: Degrees }
 
 // `course` is private, since it says where the beacon is.
 pub type Hunt {
@@ -52,7 +52,9 @@ pub fn Hunt.woods(self) -> read Forest { @course.woods }
 
 pub fn Hunt.daylight(self) -> Int { @course.daylight }
 
-// Whether the two hunts are the same in everything but where the beacon is.
+pub fn Hunt.lines(self) -> List<Line> { @bearings.map(bearing => bearing.line()) }
+
+// Whether the two hunts are the same in everything but where the beacon is, and so what was heard.
 pub spec fn Hunt.differs_only_in_beacon(self, other: Hunt) -> Bool {
   identical(@course.woods, other.course.woods)
     and @course.start == other.course.start
@@ -61,7 +63,7 @@ pub spec fn Hunt.differs_only_in_beacon(self, other: Hunt) -> Bool {
     and @position == other.position
     and @heading == other.heading
     and @seconds_left == other.seconds_left
-    and @bearings == other.bearings
+    and @lines() == other.lines()
     and identical(@swept, other.swept)
     and identical(@visited, other.visited)
     and @searches == other.searches
@@ -123,10 +125,12 @@ pub fn Hunt.act(edit self, action: Action) {
     @position == old @position
   }
 
-  // A bearing records where the player stood and how the antenna pointed, and is never changed.
+  // A bearing records where the player stood, how the antenna pointed and what the meter showed.
+  // No action changes it.
   claim @bearings
     == if old @status is :hunting and action is :plot {
-      old @bearings + [Bearing { from: old @position, heading: old @heading }]
+      old @bearings
+        + [Bearing { from: old @position, heading: old @heading, readings: (old self).readings() }]
     } else {
       old @bearings
     }
@@ -153,7 +157,7 @@ pub fn Hunt.act(edit self, action: Action) {
       effort.listening
     }
     :plot => {
-      @bearings.push(Bearing { from: @position, heading: @heading })
+      @bearings.push(Bearing { from: @position, heading: @heading, readings: @readings() })
       effort.plotting
     }
     :search => {
@@ -174,9 +178,6 @@ pub fn Hunt.act(edit self, action: Action) {
 fn Hunt.reception_at(self, spot: Tile) -> Reception {
   meter.reception_at(@course.woods, @course.beacon, spot)
 }
-
-// What the meter shows now, and what it showed at each heading that was swept from here.
-pub data Readings { now: Level, swept: List<(Degrees, Level)> }
 
 pub fn Hunt.readings(self) -> Readings {
   claim result.now == meter.reception_at(@course.woods, @course.beacon, @position).level(@heading)

@@ -36,6 +36,14 @@ test "the sweep shows only what was heard from this tile" {
   expect after([:turn(18), :turn(2), :walk(:east)]).readings().swept == [(100, 53)]
 }
 
+test "a bearing keeps what the meter showed, whatever is heard afterward" {
+  game = after([:walk(:east), :turn(18), :plot, :turn(2), :plot, :turn(9), :walk(:east)])
+  expect game.bearings.map(bearing => bearing.readings) == [
+    Readings { now: 53, swept: [(0, 6), (90, 53)] },
+    Readings { now: 53, swept: [(0, 6), (90, 53), (100, 53)] },
+  ]
+}
+
 test "a search finds the beacon from the next tile, and walking over it doesn't" {
   expect after(east(6) + [:search]).status == :hunting
   expect after(east(7) + [:search]).status == :found

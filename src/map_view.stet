@@ -4,7 +4,8 @@ import extra/tui { Frame }
 import ./compass { Degrees }
 import ./forest { Cover, Forest }
 import ./grid { Tile }
-import ./hunt { Bearing, Debrief, Hunt }
+import ./hunt { Debrief, Hunt }
+import ./logbook { Line }
 import ./palette
 import ./radio
 import ./picture { Dot, Percent, Picture, Rgb }
@@ -62,9 +63,9 @@ fn number_tag(index: Size) -> Text { ((index + 1) % 100).zero_pad(2) }
 fn dot_at(point: grid.Point) -> Dot { Dot { x: 2 * point.x + 2, y: 2 * point.y + 2 } }
 
 // The line runs to the edge of the map, since the player can't know how far off its source is.
-fn plot(edit sheet: Picture, bearing: Bearing, ink: Rgb) {
+fn plot(edit sheet: Picture, line: Line, ink: Rgb) {
   past_any_edge = 2 * sheet.columns + 4 * sheet.rows
-  for dot in picture.ray(dot_at(bearing.from.center()), bearing.heading, past_any_edge) {
+  for dot in picture.ray(dot_at(line.from.center()), line.heading, past_any_edge) {
     sheet.put_dot(dot, ink)
   }
 }
@@ -89,16 +90,19 @@ fn tracks(edit sheet: Picture, game: Hunt) {
   }
 }
 
-pub fn during_hunt(game: Hunt) -> Picture {
+pub fn during_hunt(game: Hunt) -> Picture { with_lines(game, game.lines()) }
+
+// This doesn't read the bearings themselves, whose readings depend on where the beacon is.
+fn with_lines(game: Hunt, lines: [Line]) -> Picture {
   var sheet = land(game.woods(), _ => dusk(game))
   tracks(edit sheet, game)
-  for bearing in game.bearings { plot(edit sheet, bearing, palette.amber) }
+  for line in lines { plot(edit sheet, line, palette.amber) }
   for dot in picture.ray(dot_at(game.position.center()), game.heading, antenna_dots) {
     sheet.put_dot(dot, palette.white)
   }
 
-  for index, bearing in game.bearings {
-    mark(edit sheet, bearing.from, number_tag(index), palette.amber)
+  for index, line in lines {
+    mark(edit sheet, line.from, number_tag(index), palette.amber)
   }
 
   mark(edit sheet, game.position, "@{arrow(game.heading)}", palette.white)
@@ -108,7 +112,9 @@ pub fn during_hunt(game: Hunt) -> Picture {
 // No glyph or color on the map depends on where the beacon is.
 pub proof fn map_hides_the_beacon(game: Hunt, other: Hunt) {
   require game.differs_only_in_beacon(other)
-  claim identical(during_hunt(game), during_hunt(other))
+  claim if during_hunt(game) returns first and during_hunt(other) returns second {
+    identical(first, second)
+  }
 }
 
 pub table verdict_ink(source: radio.Source?) -> Rgb {
@@ -126,7 +132,7 @@ pub fn revealed(game: Hunt, truth: Debrief, selected: Size) -> Picture {
 
   tracks(edit sheet, game)
   for verdict in truth.verdicts {
-    plot(edit sheet, verdict.bearing, verdict_ink(verdict.source).blend(palette.night, 30))
+    plot(edit sheet, verdict.bearing.line(), verdict_ink(verdict.source).blend(palette.night, 30))
   }
 
   if truth.verdicts.get(selected) is some(verdict) {
@@ -134,7 +140,7 @@ pub fn revealed(game: Hunt, truth: Debrief, selected: Size) -> Picture {
       join(edit sheet, truth.beacon.center(), face.middle())
     }
 
-    plot(edit sheet, verdict.bearing, verdict_ink(verdict.source))
+    plot(edit sheet, verdict.bearing.line(), verdict_ink(verdict.source))
   }
 
   mark(edit sheet, game.position, "@ ", palette.white)

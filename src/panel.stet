@@ -2,7 +2,8 @@
 import ./compass { Degrees }
 import ./effort
 import ./forest { Cover }
-import ./hunt { Debrief, Hunt, Readings }
+import ./hunt { Debrief, Hunt }
+import ./logbook { Readings }
 import ./map_view { Terrain }
 import ./meter
 import ./palette

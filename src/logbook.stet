@@ -1,0 +1,15 @@
+// What the player writes down during a hunt. It knows nothing of the beacon.
+import ./compass { Degrees }
+import ./grid { Tile }
+import ./meter { Level }
+
+// What the meter shows now, and what it showed at each heading that was swept from here.
+pub data Readings { now: Level, swept: List<(Degrees, Level)> }
+
+// `readings` are those of the moment when it was plotted.
+pub data Bearing { from: Tile, heading: Degrees, readings: Readings }
+
+// The part of a bearing that goes on the map.
+pub data Line { from: Tile, heading: Degrees }
+
+pub fn Bearing.line(self) -> Line { Line { from: @from, heading: @heading } }
