@@ -1,48 +1,6 @@
-// A Session runs the view with no terminal.
 import ./dealer
+import ./player { Player, down, left, right, up, valley }
 import ./sketch
-
-const up = "\x1b[A"
-const down = "\x1b[B"
-const right = "\x1b[C"
-const left = "\x1b[D"
-
-// From a, the short cliff hides the beacon and the long one echoes it.
-const valley = """
-  ........######..........
-  ........................
-  ........................
-  ...........#............
-  ...a.......#.......B....
-  ...........#............
-  ........................
-  ........................
-  ........................
-  ........................
-  ........................
-  ........................
-  ........................
-  tttttttttttttttttttttttt
-  tttttttttttttttttttttttt
-  %%%%%%%%%%%%%%%%%%%%%%%%
-  """
-
-data Player { state: App, session: ui.Session }
-
-fn Player.new(picture: Str = valley, size: (Int, Int) = (80, 24)) -> Player {
-  Player {
-    state: App { seed: 1, game: Hunt(sketch.course_of(picture)) },
-    session: ui.Session.new(size),
-  }
-}
-
-// Types the keys, and returns what's then on the screen.
-fn Player.frame_after(edit self, keys: Str) -> tui.Frame {
-  @session.send_keys(keys)
-  @session.render((edit provider) => with ui.View = edit provider { show(edit @state) })
-}
-
-fn Player.press(edit self, keys: Str) -> Text { @frame_after(keys).text() }
 
 fn screen_after(keys: Str) -> Text {
   var player = Player()

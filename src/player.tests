@@ -1,0 +1,49 @@
+// Plays the game by its keys, in a Session, which runs the view with no terminal.
+import extra/term_ui as ui
+import extra/tui
+import ./app { App }
+import ./hunt { Hunt }
+import ./sketch
+import ./view
+
+pub const up = "\x1b[A"
+pub const down = "\x1b[B"
+pub const right = "\x1b[C"
+pub const left = "\x1b[D"
+
+// From a, the short cliff hides the beacon and the long one echoes it.
+pub const valley = """
+  ........######..........
+  ........................
+  ........................
+  ...........#............
+  ...a.......#.......B....
+  ...........#............
+  ........................
+  ........................
+  ........................
+  ........................
+  ........................
+  ........................
+  ........................
+  tttttttttttttttttttttttt
+  tttttttttttttttttttttttt
+  %%%%%%%%%%%%%%%%%%%%%%%%
+  """
+
+pub data Player { state: App, session: ui.Session }
+
+pub fn Player.new(picture: Str = valley, size: (Int, Int) = (80, 24)) -> Player {
+  Player {
+    state: App { seed: 1, game: Hunt(sketch.course_of(picture)) },
+    session: ui.Session.new(size),
+  }
+}
+
+// Types the keys, and returns what's then on the screen.
+pub fn Player.frame_after(edit self, keys: Str) -> tui.Frame {
+  @session.send_keys(keys)
+  @session.render((edit provider) => with ui.View = edit provider { view.show(edit @state) })
+}
+
+pub fn Player.press(edit self, keys: Str) -> Text { @frame_after(keys).text() }
