@@ -9,11 +9,13 @@ pub const seed_count = 1_000_000
 
 pub type Seed = Int where 0 <= it < seed_count
 
-// `notice` is about the last action, and the next one replaces it.
+// `notice` is about the last action, and the next one replaces it. While the log is open, `chosen`
+// is the index of a bearing.
 pub data App {
   seed: Seed,
   game: Hunt,
   notice: Text = "",
+  chosen: Size? = none,
   review: Review? = none,
   dialog: Dialog? = none,
 }
@@ -43,9 +45,23 @@ pub fn App.act(edit self, action: Action) {
   @notice = notice_for(@game, action)
   @game.act(action)
   truth = @game.debrief() else return
+  @chosen = none
   first_echo = truth.verdicts.find_where(verdict => verdict.source is some(:echo(_)))
   @review = Review { truth, selected: first_echo else 0 }
 }
+
+pub fn App.open_log(edit self) {
+  @chosen = @newest()
+  @notice = if @chosen is none { "The log is empty. Plot a bearing with Space." } else { "" }
+}
+
+pub fn App.shut_log(edit self) { @chosen = none }
+
+pub fn App.move_choice(edit self, by: Int) {
+  if @chosen is some(index) { @chosen = (index + by).floor_mod(@game.bearings.size) }
+}
+
+fn App.newest(self) -> Size? { Size.of(@game.bearings.size - 1) }
 
 pub fn Review.move_selection(edit self, by: Int) {
   if not @truth.verdicts.is_empty() { @selected = (@selected + by).floor_mod(@truth.verdicts.size) }

@@ -63,11 +63,13 @@ fn number_tag(index: Size) -> Text { ((index + 1) % 100).zero_pad(2) }
 fn dot_at(point: grid.Point) -> Dot { Dot { x: 2 * point.x + 2, y: 2 * point.y + 2 } }
 
 // The line runs to the edge of the map, since the player can't know how far off its source is.
-fn plot(edit sheet: Picture, line: Line, ink: Rgb) {
+fn dots_along(line: Line, sheet: Picture) -> List<Dot> {
   past_any_edge = 2 * sheet.columns + 4 * sheet.rows
-  for dot in picture.ray(dot_at(line.from.center()), line.heading, past_any_edge) {
-    sheet.put_dot(dot, ink)
-  }
+  picture.ray(dot_at(line.from.center()), line.heading, past_any_edge)
+}
+
+fn plot(edit sheet: Picture, line: Line, ink: Rgb) {
+  for dot in dots_along(line, sheet) { sheet.put_dot(dot, ink) }
 }
 
 const antenna_dots = 12
@@ -90,13 +92,20 @@ fn tracks(edit sheet: Picture, game: Hunt) {
   }
 }
 
-pub fn during_hunt(game: Hunt) -> Picture { with_lines(game, game.lines()) }
+// The bearing that's chosen in the log runs on a colored band, and its tag is on top of the others.
+pub fn during_hunt(game: Hunt, chosen: Size? = none) -> Picture {
+  with_lines(game, game.lines(), chosen)
+}
 
 // This doesn't read the bearings themselves, whose readings depend on where the beacon is.
-fn with_lines(game: Hunt, lines: [Line]) -> Picture {
+fn with_lines(game: Hunt, lines: [Line], chosen: Size?) -> Picture {
   var sheet = land(game.woods(), _ => dusk(game))
   tracks(edit sheet, game)
   for line in lines { plot(edit sheet, line, palette.amber) }
+  if chosen is some(index) {
+    for dot in dots_along(lines[index], sheet) { sheet.highlight(dot, palette.violet) }
+  }
+
   for dot in picture.ray(dot_at(game.position.center()), game.heading, antenna_dots) {
     sheet.put_dot(dot, palette.white)
   }
@@ -105,14 +114,18 @@ fn with_lines(game: Hunt, lines: [Line]) -> Picture {
     mark(edit sheet, line.from, number_tag(index), palette.amber)
   }
 
+  if chosen is some(index) {
+    mark(edit sheet, lines[index].from, number_tag(index), palette.amber)
+  }
+
   mark(edit sheet, game.position, "@{arrow(game.heading)}", palette.white)
   sheet
 }
 
 // No glyph or color on the map depends on where the beacon is.
-pub proof fn map_hides_the_beacon(game: Hunt, other: Hunt) {
+pub proof fn map_hides_the_beacon(game: Hunt, other: Hunt, chosen: Size?) {
   require game.differs_only_in_beacon(other)
-  claim if during_hunt(game) returns first and during_hunt(other) returns second {
+  claim if during_hunt(game, chosen) returns first and during_hunt(other, chosen) returns second {
     identical(first, second)
   }
 }

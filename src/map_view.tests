@@ -103,6 +103,24 @@ fn after(actions: [hunt.Action]) -> Hunt {
 
 fn truth_of(game: Hunt) -> Debrief { game.debrief() else panic("the hunt is over") }
 
+test "the chosen line, and no other, runs on a band that shows without color too" {
+  game = after([:turn(i8(each(0..72))), :plot, :turn(30), :plot, :walk(:south)])
+  (plain, sheet) = (during_hunt(game), during_hunt(game, chosen: 0))
+  expect readback.dots_of(sheet).map(dot => (dot.x, dot.y, dot.cell.ink))
+    == readback.dots_of(plain).map(dot => (dot.x, dot.y, dot.cell.ink))
+
+  bearing = game.bearings[0]
+  line = readback.dots_of(sheet)
+    .filter(dot => dot.is_on_ray(middle_of(bearing.from), bearing.heading))
+    .map(dot => dot.cell)
+  for cell in readback.cells_of(sheet) {
+    expect (cell.paper == palette.violet.color()) == line.has(cell)
+  }
+
+  expect line.size >= 8 and line.all(cell => sheet.cell(cell.column, cell.row)?.is_solid == true)
+  expect glyphs_at(sheet, bearing.from) == ['0', '1']
+}
+
 // The dots that aren't under the beacon or an echoing cliff, which are only marked afterward.
 fn unmarked_dots(sheet: Picture, truth: Debrief) -> List<(F64, F64)> {
   readback.dots_of(sheet)

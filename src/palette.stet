@@ -12,3 +12,4 @@ pub const green = Rgb(120, 255, 170)
 pub const pink = Rgb(255, 130, 255)
 pub const sand = Rgb(215, 185, 130)
 pub const red = Rgb(255, 105, 95)
+pub const violet = Rgb(75, 45, 185)

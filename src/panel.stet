@@ -1,9 +1,10 @@
 // The instruments beside the map: the daylight, the antenna's dial, the meter and a legend.
+// The log takes their place while it's open, and the result once the hunt is over.
 import ./compass { Degrees }
 import ./effort
 import ./forest { Cover }
 import ./hunt { Debrief, Hunt }
-import ./logbook { Readings }
+import ./logbook { Bearing, Readings }
 import ./map_view { Terrain }
 import ./meter
 import ./palette
@@ -19,9 +20,7 @@ const inner = columns - 2
 // meter off too, the meter goes above it.
 pub fn during_hunt(game: Hunt, rows: Size) -> Picture {
   var sheet = Picture(columns, rows, palette.casing)
-  light = if 5 * game.seconds_left <= game.daylight() { palette.red } else { palette.amber }
-  entry(edit sheet, 0, "Daylight", clock(game.seconds_left), light)
-  bar(edit sheet, 1, game.seconds_left, game.daylight(), light)
+  daylight(edit sheet, game)
 
   readings = game.readings()
   (dial_top, meter_top) = if rows >= 17 { (3, 12) } else { (8, 2) }
@@ -56,6 +55,45 @@ pub proof fn panel_hides_the_beacon(game: Hunt, other: Hunt, rows: Size) {
   }
 }
 
+fn daylight(edit sheet: Picture, game: Hunt) {
+  light = if 5 * game.seconds_left <= game.daylight() { palette.red } else { palette.amber }
+  entry(edit sheet, 0, "Daylight", clock(game.seconds_left), light)
+  bar(edit sheet, 1, game.seconds_left, game.daylight(), light)
+}
+
+// The list of bearings, scrolled to the chosen one, and then that one's ground and dial. The list
+// leaves room for the dial, unless it would have fewer than two rows.
+pub fn log(game: Hunt, chosen: Size, rows: Size) -> Picture {
+  var sheet = Picture(columns, rows, palette.casing)
+  daylight(edit sheet, game)
+
+  sheet.write(1, 2, "No. Aim       Sig", palette.muted)
+  (top, shown) = (3, min(max(rows - 15, 2), game.bearings.size))
+  first = max(chosen + 1 - shown, 0)
+  for row, bearing in game.bearings[first..first + shown] {
+    level = "{bearing.readings.now}".pad_start(3)
+    sheet.write(1, top + row, "{title(first + row, bearing)}      {level}", palette.amber)
+  }
+
+  sheet.write(0, top + chosen - first, "▸", palette.white)
+
+  (bearing, below) = (game.bearings[chosen], top + shown)
+  sheet.write(1, below, ground(game.woods().cover(bearing.from)), palette.text)
+  dial(edit sheet, below + 3, bearing.heading, bearing.readings)
+  sheet
+}
+
+// A bearing's number and heading, with which it starts its row in a list.
+fn title(index: Size, bearing: Bearing) -> Text {
+  "{index + 1}".pad_start(3) + " {compass.label(bearing.heading)}"
+}
+
+table ground(cover: Cover) -> Str {
+  :clearing => "In a clearing"
+  :trees    => "Under trees"
+  :thicket  => "In a thicket"
+}
+
 // The result, and as many of the bearings as fit, scrolled to the one that's selected.
 pub fn revealed(game: Hunt, truth: Debrief, selected: Size, seed: Int, rows: Size) -> Picture {
   var sheet = Picture(columns, rows, palette.casing)
@@ -77,8 +115,7 @@ pub fn revealed(game: Hunt, truth: Debrief, selected: Size, seed: Int, rows: Siz
   first = max(selected + 1 - max(rows - top, 1), 0)
   for index in first..min(truth.verdicts.size, first + rows) {
     verdict = truth.verdicts[index]
-    number = "{index + 1}".pad_start(3)
-    line = "{number} {compass.label(verdict.bearing.heading)} {verdict_word(verdict.source)}"
+    line = "{title(index, verdict.bearing)} {verdict_word(verdict.source)}"
     sheet.write(1, top + index - first, line, map_view.verdict_ink(verdict.source))
     if index == selected { sheet.write(0, top + index - first, "▸", palette.white) }
   }

@@ -1,3 +1,4 @@
+import extra/tui
 import ./dealer
 import ./forest { Forest }
 import ./grid { Tile }
@@ -100,6 +101,19 @@ test "a strong signal's lobe comes to a point in the largest forest" {
   })
 
   expect tips[0] - tips[1] >= 1.5
+}
+
+fn dial_of(sheet: Picture) -> List<(F64, F64, tui.Color)> {
+  north = readback.cells_of(sheet).first_where(cell => cell.glyph == 'N' and cell.column == 10)
+  top = 4 * (north?.row else panic("the dial has an N"))
+  readback.dots_of(sheet).map(dot => (dot.x, dot.y - F64(top), dot.cell.ink))
+}
+
+test "the log shows the whole dial just as it was at the plot, with 17 rows or more" {
+  plotted: List<hunt.Action> = [:turn(9), :turn(i8(each(3, 9, 40))), :plot]
+  later = plotted + [:turn(3), :walk(:south)] + List<hunt.Action>.filled(each(0, 20), :plot)
+  expect dial_of(log(after(field, later), 0, each(17, 22, 50)))
+    == dial_of(during_hunt(after(field, plotted), 22))
 }
 
 fn dots_on_dial(swept: List<(Degrees, meter.Level)>) -> Int {

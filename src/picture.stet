@@ -77,6 +77,13 @@ pub fn Picture.put_dot(edit self, dot: Dot, ink: Rgb) {
   cell.ink = ink
 }
 
+// Gives the cell that holds this dot a solid background, and leaves what's drawn there as it is.
+pub fn Picture.highlight(edit self, dot: Dot, paper: Rgb) {
+  edit cell = @cell(dot.x.floor_div(2), dot.y.floor_div(4)) else return
+  cell.paper = paper
+  cell.is_solid = true
+}
+
 // The dots of an unbroken line that's about `length` dots long. It starts at the top left corner of
 // `from`, since the middle of a tile is where four dots meet.
 pub fn ray(from: Dot, heading: Degrees, length: Int) -> List<Dot> {

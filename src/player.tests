@@ -10,6 +10,7 @@ pub const up = "\x1b[A"
 pub const down = "\x1b[B"
 pub const right = "\x1b[C"
 pub const left = "\x1b[D"
+pub const escape = "\x1b"
 
 // From a, the short cliff hides the beacon and the long one echoes it.
 pub const valley = """
@@ -40,6 +41,11 @@ pub fn Player.new(picture: Str = valley, size: (Int, Int) = (80, 24)) -> Player 
   }
 }
 
+// A hunt in the forest that seed 0 deals at 80 by 24.
+pub fn Player.on_seed_zero() -> Player {
+  Player { state: App(0, view.extent_for(80, 24)), session: ui.Session.new((80, 24)) }
+}
+
 // Types the keys, and returns what's then on the screen.
 pub fn Player.frame_after(edit self, keys: Str) -> tui.Frame {
   @session.send_keys(keys)
@@ -47,3 +53,8 @@ pub fn Player.frame_after(edit self, keys: Str) -> tui.Frame {
 }
 
 pub fn Player.press(edit self, keys: Str) -> Text { @frame_after(keys).text() }
+
+// For long runs of keys, in which _ is Space, ! is Enter, and blanks are only for reading.
+pub fn Player.play(edit self, keys: Str) -> Text {
+  @press(keys.replace(" ", "").replace("_", " ").replace("!", "\r"))
+}

@@ -47,6 +47,8 @@ pub fn show(edit state: App) {
 
     if edit state.review is some(review) {
       review_screen(state.game, state.seed, edit review)
+    } else if state.chosen is some(chosen) {
+      log_screen(edit state, chosen)
     } else {
       hunt_screen(edit state)
     }
@@ -78,11 +80,31 @@ fn hunt_screen(edit state: App) {
   for (key, action) in action_keys {
     if ui.is_pressed(key) { state.act(action) }
   }
+
+  if ui.is_pressed(:tab) { state.open_log() }
+}
+
+fn log_screen(edit state: App, chosen: Size) {
+  game = state.game
+  map_and_panel(
+    game.bearings[chosen].from,
+    () => map_view.during_hunt(game, chosen),
+    rows => panel.log(game, chosen, rows),
+  )
+  footer(state.notice, "↑↓ choose a bearing  Tab/Esc shut the log  ? help  q quit")
+
+  if pressed_step() is some(by) { state.move_choice(by) }
+  if ui.is_pressed(:tab) or ui.is_pressed(:escape) { state.shut_log() }
+}
+
+// Which way a key moves through a list of bearings.
+fn pressed_step() -> Int? {
+  if ui.is_pressed(:up) or ui.is_pressed(:char('k')) { return -1 }
+  if ui.is_pressed(:down) or ui.is_pressed(:char('j')) { 1 } else { none }
 }
 
 fn review_screen(game: Hunt, seed: app.Seed, edit review: Review) {
-  if ui.is_pressed(:up) or ui.is_pressed(:char('k')) { review.move_selection(-1) }
-  if ui.is_pressed(:down) or ui.is_pressed(:char('j')) { review.move_selection(1) }
+  if pressed_step() is some(by) { review.move_selection(by) }
 
   (truth, selected) = (review.truth, review.selected)
   map_and_panel(

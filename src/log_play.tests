@@ -1,0 +1,84 @@
+// Keeps a log and makes calls by the keys, and reads the results off the screen.
+import ./player { Player, down, escape, left, right, up }
+
+fn expect_all(screen: Str, texts: [Str]) {
+  for text in texts { expect screen.contains(text) }
+}
+
+// Two bearings, of which the first is an echo and the second is true.
+const two_bearings = "dddDD_ dd hjhhhhhh aaaaaaaaaaAA_"
+
+// From the start, this ends a few tiles short of the beacon.
+const long_walk = "hjhhhhhh jhhhjhhkhhkkk"
+
+test "with no bearings, the log stays shut and says why" {
+  var player = Player.on_seed_zero()
+  expect_all(player.play("\t"), ["The log is empty", "Daylight   1:30:00", "Antenna"])
+  expect player.state.chosen is none
+}
+
+test "while the log is open, no key walks, turns, plots or searches" {
+  var player = Player.on_seed_zero()
+  expect_all(player.play("dddDD_\t"), ["▸  1 055°       46", "Under trees", "Daylight   1:28:10"])
+
+  before = player.state.game
+  _ = player.play("hjkl adAD _ !" + up + down + left + right)
+  expect_all(player.press(each("\t", escape)), ["Antenna       055°", "Daylight   1:28:10"])
+  expect player.state.game == before
+}
+
+test "the log opens on the newest bearing, and the choice wraps round" {
+  var player = Player.on_seed_zero()
+  newest = ["▸  2 285°       71", "In a clearing", "Daylight   1:17:20"]
+  expect_all(player.play(two_bearings + "\t"), newest)
+
+  key = each(up, down, "k", "j")
+  expect_all(player.press(key), ["▸  1 055°       46", "Under trees"])
+  expect player.state.game.bearings[0].readings.swept.map(((heading, _)) => heading)
+    == [0, 15, 30, 45, 50, 55]
+  expect_all(player.press(key), newest)
+  expect_all(player.press(key + "\t\t"), newest)
+}
+
+test "Up goes to an older bearing, and Down to a newer one" {
+  var player = Player()
+  expect player.play("___\t" + each(up, "k")).contains("▸  2 000°")
+  expect player.play(each(down, "j")).contains("▸  3 000°")
+}
+
+test "help and leaving work with the log open, and Esc shuts only the dialog" {
+  var player = Player()
+  (key, title) = each(("?", "Forest Beacon Hunt"), ("q", "Leave the hunt?"))
+  expect player.play("__\tk" + key + "\tj").contains(title)
+  screen = player.press(escape)
+  expect not screen.contains(title) and screen.contains("▸  1 000°")
+  _ = player.press("qq")
+  expect player.session.has_quit()
+}
+
+test "in a small window, each entry and its tile show when it's chosen" {
+  var player = Player.on_seed_zero()
+  _ = player.play("_dd".repeat(9) + long_walk)
+  player.session.resize((40, each(9, 10, 18, 19)))
+  _ = player.press("\t")
+  for index in 0..9 {
+    screen = player.press(down)
+    expect_all(screen, ["▸  {index + 1} {(30 * index).zero_pad(3)}°", "Under trees", "Daylight"])
+    expect map_of(screen).contains("0{index + 1}") and not screen.contains("@")
+  }
+
+  expect player.press(escape).contains("@")
+}
+
+// The part of a screen of 40 columns that's left of the panel and above the footer.
+fn map_of(screen: Str) -> Text {
+  lines = screen.lines()
+  lines[..lines.size - 2]
+    .flat_map(line => line.char_list().first_items(20).map(glyph => "{glyph}"))
+    .join("")
+}
+
+test "the log can be drawn on a screen of any size" (columns: u8, rows: u8) {
+  var player = Player(size: (Int(columns), Int(rows)))
+  _ = player.play("___\tk")
+}
