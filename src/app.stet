@@ -3,6 +3,7 @@ import ./compass
 import ./dealer
 import ./hunt { Action, Debrief, Hunt }
 import ./landscape { Extent }
+import ./logbook { Call }
 
 // Seeds are short enough to read out to a friend.
 pub const seed_count = 1_000_000
@@ -59,6 +60,27 @@ pub fn App.shut_log(edit self) { @chosen = none }
 
 pub fn App.move_choice(edit self, by: Int) {
   if @chosen is some(index) { @chosen = (index + by).floor_mod(@game.bearings.size) }
+}
+
+// A call goes to the bearing that's chosen in the log, or with the log shut, to the newest.
+pub fn App.call(edit self, call: Call?) {
+  index = @chosen else @newest() else {
+    @notice = "There's no bearing to call. Plot one with Space."
+    return
+  }
+
+  @game.call(index, call)
+  if @chosen is none { @notice = describe_call(@game, index) }
+}
+
+pub fn describe_call(game: Hunt, index: Size) -> Text {
+  "Bearing {index + 1} is {call_phrase(game.bearings[index].call)}."
+}
+
+table call_phrase(call: Call?) -> Str {
+  some(:direct) => "called true"
+  some(:echo)   => "called an echo"
+  none          => "uncalled"
 }
 
 fn App.newest(self) -> Size? { Size.of(@game.bearings.size - 1) }

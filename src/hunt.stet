@@ -4,7 +4,7 @@ import ./dealer { Course }
 import ./effort
 import ./forest { Forest }
 import ./grid { Side, Tile }
-import ./logbook { Bearing, Line, Readings }
+import ./logbook { Bearing, Call, Line, Readings }
 import ./meter { Reception }
 import ./radio { Source }
 import ./route
@@ -126,11 +126,17 @@ pub fn Hunt.act(edit self, action: Action) {
   }
 
   // A bearing records where the player stood, how the antenna pointed and what the meter showed.
-  // No action changes it.
+  // It starts uncalled, and no action changes it.
   claim @bearings
     == if old @status is :hunting and action is :plot {
-      old @bearings
-        + [Bearing { from: old @position, heading: old @heading, readings: (old self).readings() }]
+      old @bearings + [
+        Bearing {
+          from: old @position,
+          heading: old @heading,
+          readings: (old self).readings(),
+          call: none,
+        },
+      ]
     } else {
       old @bearings
     }
@@ -173,6 +179,21 @@ pub fn Hunt.act(edit self, action: Action) {
 
   @seconds_left = max(@seconds_left - seconds, 0)
   if @seconds_left == 0 and @status is :hunting { @status = :benighted }
+}
+
+// Makes a call on a bearing, or with none takes it back.
+pub fn Hunt.call(edit self, index: Size, call: Call?) {
+  require index < @bearings.size
+
+  // Nothing changes but that one call, and not even that once the hunt is over.
+  claim identical(self, Hunt { ..old self, bearings: @bearings })
+  claim @bearings.size == (old @bearings).size
+  claim every i, before in old @bearings {
+    @bearings[i]
+      == if i == index and @status is :hunting { Bearing { ..before, call } } else { before }
+  }
+
+  if @status is :hunting { @bearings[index].call = call }
 }
 
 fn Hunt.reception_at(self, spot: Tile) -> Reception {

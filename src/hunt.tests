@@ -44,6 +44,14 @@ test "a bearing keeps what the meter showed, whatever is heard afterward" {
   ]
 }
 
+test "a call can't be changed once the hunt is over" {
+  var game = after([:plot])
+  game.call(0, :echo)
+  game.act(:give_up)
+  game.call(0, each(some(Call.direct), none))
+  expect game.bearings[0].call == :echo
+}
+
 test "a search finds the beacon from the next tile, and walking over it doesn't" {
   expect after(east(6) + [:search]).status == :hunting
   expect after(east(7) + [:search]).status == :found

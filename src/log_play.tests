@@ -1,12 +1,13 @@
 // Keeps a log and makes calls by the keys, and reads the results off the screen.
+import ./logbook { Call }
 import ./player { Player, down, escape, left, right, up }
 
 fn expect_all(screen: Str, texts: [Str]) {
   for text in texts { expect screen.contains(text) }
 }
 
-// Two bearings, of which the first is an echo and the second is true.
-const two_bearings = "dddDD_ dd hjhhhhhh aaaaaaaaaaAA_"
+// Two bearings, of which the first is an echo and the second is true, and their right calls.
+const two_bearings = "dddDD_e dd hjhhhhhh aaaaaaaaaaAA_t"
 
 // From the start, this ends a few tiles short of the beacon.
 const long_walk = "hjhhhhhh jhhhjhhkhhkkk"
@@ -14,26 +15,32 @@ const long_walk = "hjhhhhhh jhhhjhhkhhkkk"
 test "with no bearings, the log stays shut and says why" {
   var player = Player.on_seed_zero()
   expect_all(player.play("\t"), ["The log is empty", "Daylight   1:30:00", "Antenna"])
-  expect player.state.chosen is none
+  expect_all(player.play("e"), ["no bearing to call", "Daylight   1:30:00", "Antenna"])
+  expect player.state.game == Player.on_seed_zero().state.game
 }
 
 test "while the log is open, no key walks, turns, plots or searches" {
   var player = Player.on_seed_zero()
-  expect_all(player.play("dddDD_\t"), ["▸  1 055°       46", "Under trees", "Daylight   1:28:10"])
+  expect_all(player.play("dddDD_\t"), [
+    "▸  1 055° none  46",
+    "Under trees",
+    "Bearing 1 is uncalled.",
+  ])
 
-  before = player.state.game
-  _ = player.play("hjkl adAD _ !" + up + down + left + right)
+  var before = copy player.state.game
+  before.call(0, :echo)
+  _ = player.play("e l d _ ! hjk aAD" + up + down + left + right)
   expect_all(player.press(each("\t", escape)), ["Antenna       055°", "Daylight   1:28:10"])
   expect player.state.game == before
 }
 
 test "the log opens on the newest bearing, and the choice wraps round" {
   var player = Player.on_seed_zero()
-  newest = ["▸  2 285°       71", "In a clearing", "Daylight   1:17:20"]
+  newest = ["▸  2 285° true  71", "In a clearing", "Daylight   1:17:20"]
   expect_all(player.play(two_bearings + "\t"), newest)
 
   key = each(up, down, "k", "j")
-  expect_all(player.press(key), ["▸  1 055°       46", "Under trees"])
+  expect_all(player.press(key), ["▸  1 055° echo  46", "Under trees"])
   expect player.state.game.bearings[0].readings.swept.map(((heading, _)) => heading)
     == [0, 15, 30, 45, 50, 55]
   expect_all(player.press(key), newest)
@@ -44,6 +51,25 @@ test "Up goes to an older bearing, and Down to a newer one" {
   var player = Player()
   expect player.play("___\t" + each(up, "k")).contains("▸  2 000°")
   expect player.play(each(down, "j")).contains("▸  3 000°")
+}
+
+fn Player.calls(self) -> List<Call?> { @state.game.bearings.map(bearing => bearing.call) }
+
+test "a call goes to the chosen bearing, or with the log shut to the newest, and says so" {
+  var player = Player()
+  expect player.play("___t").contains("Bearing 3 is called true.")
+  expect_all(player.play("\tke"), ["▸  2 000° echo", "Bearing 2 is called an echo."])
+  expect player.calls() == [none, :echo, :direct]
+  expect player.play("\tu").contains("Bearing 3 is uncalled.")
+  expect player.calls() == [none, :echo, none]
+  expect_all(player.play("\tku"), ["▸  2 000° none", "Daylight   0:57:00"])
+  expect player.calls() == [none, none, none]
+}
+
+test "no call is taken behind a dialog" {
+  var player = Player()
+  _ = player.play("_" + each("", "\t") + each("?", "q") + "te")
+  expect player.calls() == [none]
 }
 
 test "help and leaving work with the log open, and Esc shuts only the dialog" {

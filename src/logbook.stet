@@ -6,8 +6,11 @@ import ./meter { Level }
 // What the meter shows now, and what it showed at each heading that was swept from here.
 pub data Readings { now: Level, swept: List<(Degrees, Level)> }
 
+// What the player takes a bearing to be: true, which is straight from the beacon, or an echo.
+pub type Call = direct | echo
+
 // `readings` are those of the moment when it was plotted.
-pub data Bearing { from: Tile, heading: Degrees, readings: Readings }
+pub data Bearing { from: Tile, heading: Degrees, readings: Readings, call: Call? = none }
 
 // The part of a bearing that goes on the map.
 pub data Line { from: Tile, heading: Degrees }

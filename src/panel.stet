@@ -4,7 +4,7 @@ import ./compass { Degrees }
 import ./effort
 import ./forest { Cover }
 import ./hunt { Debrief, Hunt }
-import ./logbook { Bearing, Readings }
+import ./logbook { Bearing, Call, Readings }
 import ./map_view { Terrain }
 import ./meter
 import ./palette
@@ -67,12 +67,13 @@ pub fn log(game: Hunt, chosen: Size, rows: Size) -> Picture {
   var sheet = Picture(columns, rows, palette.casing)
   daylight(edit sheet, game)
 
-  sheet.write(1, 2, "No. Aim       Sig", palette.muted)
+  sheet.write(1, 2, "No. Aim  Call Sig", palette.muted)
   (top, shown) = (3, min(max(rows - 15, 2), game.bearings.size))
   first = max(chosen + 1 - shown, 0)
   for row, bearing in game.bearings[first..first + shown] {
     level = "{bearing.readings.now}".pad_start(3)
-    sheet.write(1, top + row, "{title(first + row, bearing)}      {level}", palette.amber)
+    line = "{title(first + row, bearing)} {call_word(bearing.call)} {level}"
+    sheet.write(1, top + row, line, palette.amber)
   }
 
   sheet.write(0, top + chosen - first, "▸", palette.white)
@@ -86,6 +87,12 @@ pub fn log(game: Hunt, chosen: Size, rows: Size) -> Picture {
 // A bearing's number and heading, with which it starts its row in a list.
 fn title(index: Size, bearing: Bearing) -> Text {
   "{index + 1}".pad_start(3) + " {compass.label(bearing.heading)}"
+}
+
+table call_word(call: Call?) -> Str {
+  some(:direct) => "true"
+  some(:echo)   => "echo"
+  none          => "none"
 }
 
 table ground(cover: Cover) -> Str {

@@ -6,6 +6,7 @@ import ./effort
 import ./grid { Tile }
 import ./hunt { Action, Hunt }
 import ./landscape { Extent }
+import ./logbook { Call }
 import ./map_view
 import ./panel
 import ./picture { Picture }
@@ -36,6 +37,12 @@ const action_keys: List<(Key, Action)> = [
   (:char('D'), :turn(1)),
   (:char(' '), :plot),
   (:enter, :search),
+]
+
+const call_keys: List<(Key, Call?)> = [
+  (:char('t'), :direct),
+  (:char('e'), :echo),
+  (:char('u'), none),
 ]
 
 // This runs again after every key, so the state changes only inside `if ui.is_pressed(…)`.
@@ -81,6 +88,7 @@ fn hunt_screen(edit state: App) {
     if ui.is_pressed(key) { state.act(action) }
   }
 
+  take_calls(edit state)
   if ui.is_pressed(:tab) { state.open_log() }
 }
 
@@ -91,10 +99,20 @@ fn log_screen(edit state: App, chosen: Size) {
     () => map_view.during_hunt(game, chosen),
     rows => panel.log(game, chosen, rows),
   )
-  footer(state.notice, "↑↓ choose a bearing  Tab/Esc shut the log  ? help  q quit")
+  footer(
+    app.describe_call(game, chosen),
+    "↑↓ choose  t true  e echo  u take back  Tab/Esc shut the log  ? help  q quit",
+  )
 
+  take_calls(edit state)
   if pressed_step() is some(by) { state.move_choice(by) }
   if ui.is_pressed(:tab) or ui.is_pressed(:escape) { state.shut_log() }
+}
+
+fn take_calls(edit state: App) {
+  for (key, call) in call_keys {
+    if ui.is_pressed(key) { state.call(call) }
+  }
 }
 
 // Which way a key moves through a list of bearings.
