@@ -13,6 +13,6 @@ pub type Call = direct | echo
 pub data Bearing { from: Tile, heading: Degrees, readings: Readings, call: Call? = none }
 
 // The part of a bearing that goes on the map.
-pub data Line { from: Tile, heading: Degrees }
+pub data Line { from: Tile, heading: Degrees, call: Call? }
 
-pub fn Bearing.line(self) -> Line { Line { from: @from, heading: @heading } }
+pub fn Bearing.line(self) -> Line { Line { from: @from, heading: @heading, call: @call } }

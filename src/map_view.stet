@@ -5,7 +5,7 @@ import ./compass { Degrees }
 import ./forest { Cover, Forest }
 import ./grid { Tile }
 import ./hunt { Debrief, Hunt }
-import ./logbook { Line }
+import ./logbook { Call, Line }
 import ./palette
 import ./radio
 import ./picture { Dot, Percent, Picture, Rgb }
@@ -72,6 +72,22 @@ fn plot(edit sheet: Picture, line: Line, ink: Rgb) {
   for dot in dots_along(line, sheet) { sheet.put_dot(dot, ink) }
 }
 
+// An echo is dashed. The gaps are fixed to the map, so that two echoes along one line don't fill
+// each other's, and they straddle the tiles, so that the shortest line still has a dash.
+fn dots_as_called(line: Line, sheet: Picture) -> List<Dot> {
+  dots = dots_along(line, sheet)
+  if line.call != :echo { return dots }
+  is_steep = (line.heading + 45) % 180 < 90
+  dots.filter(dot => (2 + if is_steep { dot.y } else { dot.x }).floor_mod(8) < 4)
+}
+
+// These aren't the colors of the verdicts, since a call is only the player's opinion.
+pub table call_ink(call: Call?) -> Rgb {
+  some(:direct) => palette.sky
+  some(:echo)   => palette.ash
+  none          => palette.amber
+}
+
 const antenna_dots = 12
 
 // The player's trail, and the ground that they've searched.
@@ -101,21 +117,24 @@ pub fn during_hunt(game: Hunt, chosen: Size? = none) -> Picture {
 fn with_lines(game: Hunt, lines: [Line], chosen: Size?) -> Picture {
   var sheet = land(game.woods(), _ => dusk(game))
   tracks(edit sheet, game)
-  for line in lines { plot(edit sheet, line, palette.amber) }
-  if chosen is some(index) {
-    for dot in dots_along(lines[index], sheet) { sheet.highlight(dot, palette.violet) }
+
+  // What's drawn later is on top, so an echo goes first, even if it's chosen.
+  order = List
+    .filled_by(lines.size, index => index)
+    .sorted_by(index => (lines[index].call != :echo, index == chosen))
+  for index in order {
+    for dot in dots_as_called(lines[index], sheet) {
+      sheet.put_dot(dot, call_ink(lines[index].call))
+      if index == chosen { sheet.highlight(dot, palette.violet) }
+    }
   }
 
   for dot in picture.ray(dot_at(game.position.center()), game.heading, antenna_dots) {
     sheet.put_dot(dot, palette.white)
   }
 
-  for index, line in lines {
-    mark(edit sheet, line.from, number_tag(index), palette.amber)
-  }
-
-  if chosen is some(index) {
-    mark(edit sheet, lines[index].from, number_tag(index), palette.amber)
+  for index in order.sorted_by(index => index == chosen) {
+    mark(edit sheet, lines[index].from, number_tag(index), call_ink(lines[index].call))
   }
 
   mark(edit sheet, game.position, "@{arrow(game.heading)}", palette.white)

@@ -121,6 +121,85 @@ test "the chosen line, and no other, runs on a band that shows without color too
   expect glyphs_at(sheet, bearing.from) == ['0', '1']
 }
 
+// A hunt with a bearing from the middle of the map for each of these turns and calls. The player
+// then walks to the west edge and points off the map, so that the antenna is clear of the lines.
+fn with_calls(plots: [(Int, Call?)]) -> Hunt {
+  var game = hunt_from(Tile { x: 12, y: 8 })
+  for index, (notches, call) in plots {
+    game.act(:turn(i8(notches)))
+    game.act(:plot)
+    game.call(index, call)
+  }
+
+  game.act(:turn(i8(-game.heading / 5)))
+  for _ in 0..12 { game.act(:walk(:west)) }
+  game.act(:turn(54))
+  game
+}
+
+fn line_dots(sheet: Picture) -> List<ScreenDot> {
+  readback.dots_of(sheet).filter(dot => dot.cell.column >= 2)
+}
+
+fn places(dots: [ScreenDot]) -> List<(F64, F64)> { dots.map(dot => (dot.x, dot.y)) }
+
+test "a line's color shows its call, and only an echo's is faint and broken" {
+  (notches, chosen) = (each(0..72), each(none, some(Size(0))))
+  [uncalled, direct, echo] = [none, some(Call.direct), some(Call.echo)].map(
+    call => line_dots(during_hunt(with_calls([(notches, call)]), chosen))
+  ) else panic("there are three")
+  expect uncalled.all(dot => dot.cell.ink == palette.amber.color())
+  expect direct.all(dot => dot.cell.ink == palette.sky.color())
+  expect echo.all(dot => dot.cell.ink == palette.ash.color())
+
+  expect places(direct) == places(uncalled)
+  expect places(echo).all(place => places(uncalled).has(place))
+  expect uncalled.size < 3 * echo.size < 2 * uncalled.size
+
+  reaches = echo.map(dot => dot.against_line((50.0, 34.0), F64(5 * notches)).0).sorted()
+  gaps = List.filled_by(reaches.size - 1, i => reaches[i + 1] - reaches[i])
+  expect gaps.count(gap => gap > 4.0) >= 3
+}
+
+expect [palette.amber, palette.sky].all(
+  ink => brightness(palette.ash.color()) < brightness(ink.color())
+)
+
+test "an echo hides nothing of another line, whichever is newer or chosen" {
+  (call, apart) = (each(none, some(Call.direct)), each(0, 1, 2, 18))
+  alone = line_dots(during_hunt(with_calls([(7, call)])))
+  game = with_calls(each([(7, call), (apart, :echo)], [(7 + apart, :echo), (-apart, call)]))
+  both = line_dots(during_hunt(game, each(none, some(Size(0)), some(Size(1)))))
+  expect alone.all(
+    dot => both.any(other => (other.x, other.y, other.cell.ink) == (dot.x, dot.y, dot.cell.ink))
+  )
+}
+
+test "an echo's tag covers another on its tile only while it's chosen" {
+  game = with_calls([(0, none), (9, :echo)])
+  expect glyphs_at(during_hunt(game), game.bearings[0].from) == ['0', '1']
+  expect glyphs_at(during_hunt(game, chosen: 1), game.bearings[0].from) == ['0', '2']
+}
+
+test "two echoes along one line leave the same gaps" {
+  var game = hunt_from(Tile { x: 12, y: 8 })
+  game.act(:turn(18))
+  for index in 0..2 {
+    game.act(:plot)
+    game.call(index, :echo)
+    game.act(:walk(:west))
+  }
+
+  expect dots_on(during_hunt(game), Tile { x: 12, y: 8 }).count(((x, _)) => 6.0 < x < 46.0) == 20
+}
+
+test "the revealed map is the same whatever was called" {
+  var called = with_calls([(9, :echo), (9, :direct)]), uncalled = with_calls([(9, none), (9, none)])
+  called.act(:give_up)
+  uncalled.act(:give_up)
+  expect revealed(called, truth_of(called), 0) == revealed(uncalled, truth_of(uncalled), 0)
+}
+
 // The dots that aren't under the beacon or an echoing cliff, which are only marked afterward.
 fn unmarked_dots(sheet: Picture, truth: Debrief) -> List<(F64, F64)> {
   readback.dots_of(sheet)

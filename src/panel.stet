@@ -73,7 +73,7 @@ pub fn log(game: Hunt, chosen: Size, rows: Size) -> Picture {
   for row, bearing in game.bearings[first..first + shown] {
     level = "{bearing.readings.now}".pad_start(3)
     line = "{title(first + row, bearing)} {call_word(bearing.call)} {level}"
-    sheet.write(1, top + row, line, palette.amber)
+    sheet.write(1, top + row, line, map_view.call_ink(bearing.call))
   }
 
   sheet.write(0, top + chosen - first, "▸", palette.white)
