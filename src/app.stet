@@ -74,7 +74,12 @@ pub fn App.call(edit self, call: Call?) {
 }
 
 pub fn describe_call(game: Hunt, index: Size) -> Text {
-  "Bearing {index + 1} is {call_phrase(game.bearings[index].call)}."
+  "Bearing {index + 1} is {call_phrase(game.bearings[index].call)}"
+    + match logbook.standings(game.bearings)[index] {
+      :uncalled | :counts => "."
+      :pinned => ", which doesn't count: the meter was pinned."
+      :repeats(earlier) => ", which doesn't count: it repeats bearing {earlier + 1}."
+    }
 }
 
 table call_phrase(call: Call?) -> Str {

@@ -72,6 +72,40 @@ test "no call is taken behind a dialog" {
   expect player.calls() == [none]
 }
 
+// The numbers of the entries that the log marks as not counting.
+fn marked(screen: Str) -> List<Int> {
+  screen.lines()
+    .filter(line => line.contains("°") and line.ends_with("×"))
+    .filter_map(line => line.cut_text("°").0.words().list().reversed()[1].to_int())
+}
+
+test "a repeat doesn't count, unless the call that it repeats is taken back" {
+  var player = Player.on_seed_zero()
+  expect player.play("hjhhhhhhjhhh dddD_e jhhkh dD_e").contains("count: it repeats bearing 1.")
+  screen = player.play("h_e \tk")
+  expect marked(screen) == [2] and screen.contains("× repeats no. 1")
+
+  var repeats: List<Int> = [2]
+  if each(false, true) {
+    repeats = [3]
+    expect player.play("kuk").contains("× repeats no. 2")
+  }
+
+  expect player.play("\t DDDDD_e").contains("Bearing 4 is called an echo.")
+  last = player.play("\t")
+  expect marked(last) == repeats
+    and last.contains("▸  4 095° echo")
+    and not last.contains("repeats")
+}
+
+test "a call with the meter pinned doesn't count, and the shortest window says why" {
+  var player = Player.on_seed_zero()
+  expect player.play(long_walk + "hhhhhhhk_t").contains("count: the meter was pinned.")
+  player.session.resize(each((80, 24), (40, 9)))
+  expect_all(player.play("\t"), ["▸  1 000° true 100 ×", "× meter was pinned"])
+  expect marked(player.play("u")).is_empty()
+}
+
 test "help and leaving work with the log open, and Esc shuts only the dialog" {
   var player = Player()
   (key, title) = each(("?", "Forest Beacon Hunt"), ("q", "Leave the hunt?"))

@@ -70,16 +70,24 @@ pub fn log(game: Hunt, chosen: Size, rows: Size) -> Picture {
   sheet.write(1, 2, "No. Aim  Call Sig", palette.muted)
   (top, shown) = (3, min(max(rows - 15, 2), game.bearings.size))
   first = max(chosen + 1 - shown, 0)
+  standings = logbook.standings(game.bearings)
   for row, bearing in game.bearings[first..first + shown] {
     level = "{bearing.readings.now}".pad_start(3)
     line = "{title(first + row, bearing)} {call_word(bearing.call)} {level}"
     sheet.write(1, top + row, line, map_view.call_ink(bearing.call))
+    if why_not_counted(standings[first + row]) is not none {
+      sheet.write(1 + inner, top + row, "×", palette.red)
+    }
   }
 
   sheet.write(0, top + chosen - first, "▸", palette.white)
 
   (bearing, below) = (game.bearings[chosen], top + shown)
   sheet.write(1, below, ground(game.woods().cover(bearing.from)), palette.text)
+  if why_not_counted(standings[chosen]) is some(why) {
+    sheet.write(1, below + 1, "× {why}", palette.red)
+  }
+
   dial(edit sheet, below + 3, bearing.heading, bearing.readings)
   sheet
 }
@@ -87,6 +95,14 @@ pub fn log(game: Hunt, chosen: Size, rows: Size) -> Picture {
 // A bearing's number and heading, with which it starts its row in a list.
 fn title(index: Size, bearing: Bearing) -> Text {
   "{index + 1}".pad_start(3) + " {compass.label(bearing.heading)}"
+}
+
+fn why_not_counted(standing: logbook.Standing) -> Text? {
+  match standing {
+    :uncalled | :counts => none
+    :pinned => "meter was pinned"
+    :repeats(earlier) => "repeats no. {earlier + 1}"
+  }
 }
 
 table call_word(call: Call?) -> Str {
