@@ -8,6 +8,7 @@ import ./logbook { Bearing, Call, Line, Readings }
 import ./meter { Reception }
 import ./radio { Source }
 import ./route
+import ./scoring { Mark, Score }
 
 part proofs/hunt
 
@@ -217,10 +218,16 @@ pub fn Hunt.readings(self) -> Readings {
 // What a bearing was a bearing on. It has no source if it was a stray, which pointed at no signal.
 pub data Verdict { bearing: Bearing, source: Source? }
 
-// `shadow` has the tiles that cliffs hid from the beacon.
-pub data Debrief { beacon: Tile, verdicts: List<Verdict>, shadow: Set<Tile> }
+// `shadow` has the tiles that cliffs hid from the beacon, and `marks` has an item for each verdict.
+pub data Debrief {
+  beacon: Tile,
+  verdicts: List<Verdict>,
+  shadow: Set<Tile>,
+  marks: List<Mark>,
+  score: Score,
+}
 
-// This is the only way to learn where the beacon is.
+// This is the only way to learn where the beacon is, or whether a call is right.
 pub fn Hunt.debrief(self) -> Debrief? {
   claim (result is none) == (@status is :hunting)
   claim if result is some(truth) {
@@ -252,15 +259,64 @@ pub fn Hunt.debrief(self) -> Debrief? {
     }
   }
 
+  claim if result is some(truth) {
+    truth.marks.size == @bearings.size and every i, mark in truth.marks {
+      is_fair(mark, truth.verdicts[i], logbook.standings(@bearings)[i] is :counts)
+    }
+  }
+
+  // Only a win scores, and no calls can cost the player as much as the find earned.
+  claim if result is some(truth) {
+    if @status is :found { 300 <= truth.score.total() <= 1200 } else { truth.score.total() == 0 }
+  }
+
+  claim if result is some(truth) and @status is :found {
+    truth.score.find == 500
+      and truth.score.daylight == 500 * @seconds_left / @course.daylight
+      and truth.score.calls == points_for(truth.marks)
+  }
+
   if @status is :hunting { return none }
   (woods, beacon) = (@course.woods, @course.beacon)
+  verdicts = @bearings.map(bearing => judge(bearing, woods, beacon))
+  standings = logbook.standings(@bearings)
+  marks = List.filled_by(
+    verdicts.size,
+    i => scoring.mark(standings[i], @bearings[i].call, verdicts[i].source),
+  )
+  score = if @status is :found {
+    scoring.for_a_win(@seconds_left, @course.daylight, marks)
+  } else {
+    Score {}
+  }
+
   Debrief {
     beacon,
-    verdicts: @bearings.map(bearing => judge(bearing, woods, beacon)),
+    verdicts,
     shadow: Set.of(
       woods.tiles().filter(tile => not woods.is_clear(beacon.center(), tile.center()))
     ),
+    marks,
+    score,
   }
+}
+
+// A call that counts is right just if it's the verdict, so any call on a stray is wrong.
+spec fn is_fair(mark: Mark, verdict: Verdict, counts: Bool) -> Bool {
+  call = verdict.bearing.call else return mark is :uncalled
+  if not counts { return mark is :not_counted }
+  is_the_verdict = match call {
+    :direct => verdict.source is some(:beacon)
+    :echo => verdict.source is some(:echo(_))
+  }
+
+  if is_the_verdict { mark is :right } else { mark is :wrong }
+}
+
+// The points as README.md gives them.
+spec fn points_for(marks: [Mark]) -> Int {
+  sum = 25 * marks.count(mark => mark is :right) - 25 * marks.count(mark => mark is :wrong)
+  max(-200, min(sum, 200))
 }
 
 fn judge(bearing: Bearing, woods: Forest, beacon: Tile) -> Verdict {
@@ -307,11 +363,4 @@ spec fn meets(bearing: Bearing, tile: Tile) -> Bool {
 
 spec fn points_at(bearing: Bearing, target: grid.Point) -> Bool {
   compass.angle_between(bearing.heading, compass.direction(bearing.from.center(), target)) <= 20
-}
-
-// Half is for finding the beacon, and half for the share of the daylight that's left.
-pub fn Hunt.score(self) -> Int {
-  claim if @status is :found { 500 <= result <= 1000 } else { result == 0 }
-
-  if @status is :found { 500 + 500 * @seconds_left / @course.daylight } else { 0 }
 }

@@ -64,9 +64,9 @@ test "night ends the hunt, but a search that's begun in daylight counts" {
 }
 
 test "a quicker find scores more" {
-  expect after(east(7) + [:search]).score() == 883
-  expect after(east(7) + [:search], daylight: 361).score() == 500
-  expect after([:give_up]).score() == 0
+  expect after(east(7) + [:search]).debrief()?.score.total() == 883
+  expect after(east(7) + [:search], daylight: 361).debrief()?.score.total() == 500
+  expect after([:give_up]).debrief()?.score.total() == 0
 }
 
 test "the dealer's solution wins, with two of the slowest sweeps on the way" (seed: Int) {

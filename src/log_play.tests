@@ -106,6 +106,38 @@ test "a call with the meter pinned doesn't count, and the shortest window says w
   expect marked(player.play("u")).is_empty()
 }
 
+// After the first two bearings, this walks to the beacon and finds it.
+const to_the_find = "jhhhjhhkhhkkk hhhhhhhk!"
+
+test "right calls add to a win, wrong ones take away, and none can be changed afterward" {
+  var player = Player.on_seed_zero()
+  (changes, score) = each(("", 840), ("ekt", 740), ("uku", 790))
+  screen = player.play(two_bearings + "\t{changes}\t" + to_the_find)
+  expect_all(screen, ["BEACON FOUND!", "Score          {score}", "Daylight   0:52:20"])
+
+  before = player.state
+  expect player.play(each("t", "e", "u", "\t")) == screen and player.state == before
+}
+
+test "giving up scores 0 whatever was called, and the next hunt starts with its log shut" {
+  var player = Player.on_seed_zero()
+  expect_all(player.play(two_bearings + "\tqg"), ["YOU GAVE UP", "Score            0"])
+  expect player.play("n").contains("Antenna") and player.calls().is_empty()
+  expect player.play("\t").contains("The log is empty")
+}
+
+test "a call on a stray is wrong, and one with the meter pinned earns nothing" {
+  var player = Player.on_seed_zero()
+  screen = player.play("_e" + long_walk + "hhhhhhhk_t!")
+  expect_all(screen, ["Score          783"])
+}
+
+test "wrong calls cost 200 at most" {
+  var player = Player.on_seed_zero()
+  screen = player.play("_tdd".repeat(9) + long_walk + "hhhhhhhk!")
+  expect_all(screen, ["Score          552"])
+}
+
 test "help and leaving work with the log open, and Esc shuts only the dialog" {
   var player = Player()
   (key, title) = each(("?", "Forest Beacon Hunt"), ("q", "Leave the hunt?"))

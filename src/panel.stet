@@ -126,7 +126,7 @@ pub fn revealed(game: Hunt, truth: Debrief, selected: Size, seed: Int, rows: Siz
     headline(game.status),
     if game.status is :found { palette.green } else { palette.red },
   )
-  entry(edit sheet, 1, "Score", "{game.score()}", palette.white)
+  entry(edit sheet, 1, "Score", "{truth.score.total()}", palette.white)
   entry(edit sheet, 2, "Daylight", clock(game.seconds_left), palette.text)
   entry(edit sheet, 3, "Seed", "{seed}", palette.text)
 

@@ -58,8 +58,8 @@ const winning_keys = "dddd " + "jjjjjjjj" + "aaaaaaaa " + "dddddddd " + "l".repe
 test "finding the beacon reveals it, and which bearings were echoes" {
   var player = Player()
   screen = player.press(winning_keys)
-  expect screen.contains("BEACON FOUND!")
-    and screen.contains("Score          {player.state.game.score()}")
+  score = player.state.game.debrief()?.score else panic("it's over")
+  expect screen.contains("BEACON FOUND!") and screen.contains("Score          {score.total()}")
   expect screen.contains("▸  1 060° echo")
     and screen.contains("2 300° stray")
     and screen.contains("3 060° true")

@@ -1,0 +1,22 @@
+import ./grid { Tile }
+
+const cliff = Source.echo(radio.Face { rock: Tile { x: 0, y: 0 }, side: :south })
+
+test mark {
+  :counts, :direct, :beacon   => :right
+  :counts, :direct, cliff     => :wrong
+  :counts, :direct, none      => :wrong
+  :counts, :echo, :beacon     => :wrong
+  :counts, :echo, cliff       => :right
+  :counts, :echo, none        => :wrong
+  :pinned, :direct, :beacon   => :not_counted
+  :repeats(0), :direct, cliff => :not_counted
+  :uncalled, none, none       => :uncalled
+}
+
+test "the calls are added up first, and then held between -200 and 200" {
+  (right, wrong, points) = each((8, 0, 200), (9, 0, 200), (0, 9, -200), (10, 3, 175), (2, 12, -200))
+  marks =
+    List.filled(right, Mark.right) + [:uncalled, :not_counted] + List.filled(wrong, Mark.wrong)
+  expect for_a_win(30, 100, marks) == Score { find: 500, daylight: 150, calls: points }
+}
