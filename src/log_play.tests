@@ -111,9 +111,14 @@ const to_the_find = "jhhhjhhkhhkkk hhhhhhhk!"
 
 test "right calls add to a win, wrong ones take away, and none can be changed afterward" {
   var player = Player.on_seed_zero()
-  (changes, score) = each(("", 840), ("ekt", 740), ("uku", 790))
+  (changes, score, calls, tally) = each(
+    ("", 840, "+50", "2 of 2 right"),
+    ("ekt", 740, "-50", "0 of 2 right"),
+    ("uku", 790, " +0", "0 of 0 right"),
+  )
   screen = player.play(two_bearings + "\t{changes}\t" + to_the_find)
-  expect_all(screen, ["BEACON FOUND!", "Score          {score}", "Daylight   0:52:20"])
+  expect_all(screen, ["BEACON FOUND!", "Score          {score}", "Daylight   0:52:20", tally])
+  expect_all(screen, ["the find     500", "daylight    +290", "calls        {calls}"])
 
   before = player.state
   expect player.play(each("t", "e", "u", "\t")) == screen and player.state == before
@@ -121,7 +126,10 @@ test "right calls add to a win, wrong ones take away, and none can be changed af
 
 test "giving up scores 0 whatever was called, and the next hunt starts with its log shut" {
   var player = Player.on_seed_zero()
-  expect_all(player.play(two_bearings + "\tqg"), ["YOU GAVE UP", "Score            0"])
+  screen = player.play(two_bearings + "\tqg")
+  expect_all(screen, ["YOU GAVE UP", "Score            0", "2 of 2 right"])
+  expect panel_of(screen).contains("▸ 1 055° echo echo right 2 285° true true right")
+  expect not screen.contains("the find")
   expect player.play("n").contains("Antenna") and player.calls().is_empty()
   expect player.play("\t").contains("The log is empty")
 }
@@ -129,13 +137,38 @@ test "giving up scores 0 whatever was called, and the next hunt starts with its 
 test "a call on a stray is wrong, and one with the meter pinned earns nothing" {
   var player = Player.on_seed_zero()
   screen = player.play("_e" + long_walk + "hhhhhhhk_t!")
-  expect_all(screen, ["Score          783"])
+  expect_all(screen, ["Score          783", "daylight    +308", "calls        -25", "0 of 1 right"])
+  expect panel_of(screen).contains("1 000° stray echo wrong 2 000° true true not counted")
 }
 
 test "wrong calls cost 200 at most" {
   var player = Player.on_seed_zero()
   screen = player.play("_tdd".repeat(9) + long_walk + "hhhhhhhk!")
-  expect_all(screen, ["Score          552"])
+  expect_all(screen, ["Score          552", "daylight    +252", "calls       -200", "0 of 9 right"])
+}
+
+test "afterward, the score and each call's mark can be seen down to 9 rows" {
+  var player = Player.on_seed_zero()
+  (ending, score) = each(("hhhhhhhk!", "552"), ("qg", "Score 0"))
+  _ = player.play("_tdd".repeat(9) + long_walk + ending)
+  player.session.resize((80, each(9..=24)))
+  var seen = Set<Int>()
+  for _ in 0..9 {
+    text = panel_of(player.press(down))
+    expect_all(text, [score, "Seed 0", "0 of 9 right"])
+    chosen = (text.cut_text("▸").1 else panic("one is chosen")).words().list()
+    expect chosen[3] == "true" and chosen[4] == "wrong"
+    seen.add(chosen[0].to_int() else panic("it has a number"))
+  }
+
+  expect seen.size == 9
+}
+
+// The words on the panel of a screen of 80 columns, with one blank between them.
+fn panel_of(screen: Str) -> Text {
+  lines = screen.lines()
+  rows = lines[..lines.size - 2].map(line => line.char_list().map(glyph => "{glyph}"))
+  rows.map(row => row[min(60, row.size)..].join("")).join(" ").words().list().join(" ")
 }
 
 test "help and leaving work with the log open, and Esc shuts only the dialog" {

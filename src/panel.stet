@@ -3,13 +3,14 @@
 import ./compass { Degrees }
 import ./effort
 import ./forest { Cover }
-import ./hunt { Debrief, Hunt }
+import ./hunt { Debrief, Hunt, Verdict }
 import ./logbook { Bearing, Call, Readings }
 import ./map_view { Terrain }
 import ./meter
 import ./palette
 import ./radio
 import ./picture { Dot, Picture, Rgb }
+import ./scoring { Mark }
 
 pub const columns = 20
 
@@ -117,33 +118,90 @@ table ground(cover: Cover) -> Str {
   :thicket  => "In a thicket"
 }
 
-// The result, and as many of the bearings as fit, scrolled to the one that's selected.
+// The result, and as many of the bearings as fit, scrolled to the one that's selected. If there'd
+// be no room for that one, the legend is left out and a win's parts share a row.
 pub fn revealed(game: Hunt, truth: Debrief, selected: Size, seed: Int, rows: Size) -> Picture {
   var sheet = Picture(columns, rows, palette.casing)
-  sheet.write(
-    1,
-    0,
-    headline(game.status),
-    if game.status is :found { palette.green } else { palette.red },
-  )
-  entry(edit sheet, 1, "Score", "{truth.score.total()}", palette.white)
-  entry(edit sheet, 2, "Daylight", clock(game.seconds_left), palette.text)
-  entry(edit sheet, 3, "Seed", "{seed}", palette.text)
+  (score, is_won) = (truth.score, game.status is :found)
+  is_cramped = not truth.verdicts.is_empty() and rows < if is_won { 14 } else { 11 }
+  sheet.write(1, 0, headline(game.status), if is_won { palette.green } else { palette.red })
 
-  sheet.write(1, 5, "◆◆ the beacon", palette.pink)
-  sheet.write(1, 6, ")) echoing cliff", palette.red)
-  sheet.write(1, 7, "Dark: radio shadow", palette.muted)
-
-  top = 9
-  first = max(selected + 1 - max(rows - top, 1), 0)
-  for index in first..min(truth.verdicts.size, first + rows) {
-    verdict = truth.verdicts[index]
-    line = "{title(index, verdict.bearing)} {verdict_word(verdict.source)}"
-    sheet.write(1, top + index - first, line, map_view.verdict_ink(verdict.source))
-    if index == selected { sheet.write(0, top + index - first, "▸", palette.white) }
+  var row = 2
+  if is_won and is_cramped {
+    sum = "{score.find}+{score.daylight}{signed(score.calls)} = {score.total()}"
+    sheet.write(1, 1, sum, palette.white)
+  } else {
+    entry(edit sheet, 1, "Score", "{score.total()}", palette.white)
+    if is_won {
+      entry(edit sheet, 2, "  the find", "{score.find}", palette.text)
+      entry(edit sheet, 3, "  daylight", signed(score.daylight), palette.text)
+      entry(edit sheet, 4, "  calls", signed(score.calls), palette.text)
+      row += 3
+    }
   }
 
+  entry(edit sheet, row, "Daylight", clock(game.seconds_left), palette.text)
+  entry(edit sheet, row + 1, "Seed", "{seed}", palette.text)
+  tally(edit sheet, row + 2, truth.marks)
+  row += 3
+
+  if not is_cramped {
+    sheet.write(1, row, "◆◆ the beacon", palette.pink)
+    sheet.write(1, row + 1, ")) echoing cliff", palette.red)
+    sheet.write(1, row + 2, "Dark: radio shadow", palette.muted)
+    if not truth.verdicts.is_empty() {
+      sheet.write(1, row + 3, "No. Aim  Was   Call", palette.muted)
+    }
+
+    row += 4
+  }
+
+  list_verdicts(edit sheet, row, truth, selected)
   sheet
+}
+
+fn signed(points: Int) -> Text {
+  if points < 0 { "{points}" } else { "+{points}" }
+}
+
+fn tally(edit sheet: Picture, row: Int, marks: [Mark]) {
+  right = marks.count(mark => mark is :right)
+  text = "{right} of {right + marks.count(mark => mark is :wrong)} right"
+  entry(
+    edit sheet,
+    row,
+    if "Calls {text}".size <= inner { "Calls" } else { "" },
+    text,
+    palette.text,
+  )
+}
+
+// A call is beside its verdict, and its mark takes a second row, which ends under the call.
+fn list_verdicts(edit sheet: Picture, top: Int, truth: Debrief, selected: Size) {
+  if truth.verdicts.is_empty() { return }
+  heights = truth.marks.map(mark => if mark is :uncalled { 1 } else { 2 })
+  var first = selected, row = top
+  while first > 0 and heights[first - 1..=selected].sum() <= sheet.rows - top { first -= 1 }
+
+  for index in first..min(truth.verdicts.size, first + sheet.rows) {
+    Verdict { bearing, source } = truth.verdicts[index]
+    line = "{title(index, bearing)} {verdict_word(source)}"
+    sheet.write(1, row, line, map_view.verdict_ink(source))
+    if index == selected { sheet.write(0, row, "▸", palette.white) }
+    if mark_look(truth.marks[index]) is some((words, ink)) {
+      sheet.write(columns - 4, row, call_word(bearing.call), palette.text)
+      sheet.write(columns - words.size, row + 1, words, ink)
+    }
+
+    row += heights[index]
+  }
+}
+
+table mark_look(mark: Mark) -> (Str, Rgb)? {
+  :uncalled    => none
+  :not_counted => ("not counted", palette.muted)
+  :right       => ("right", palette.green)
+  :wrong       => ("wrong", palette.red)
 }
 
 table headline(status: hunt.Status) -> Str {
