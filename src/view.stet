@@ -1,6 +1,6 @@
 // What the screen shows, and what each key does.
 import extra/term_ui as ui
-import extra/tui { Key, Style }
+import extra/tui { Key, Run, Style }
 import ./app { App, Review }
 import ./effort
 import ./grid { Tile }
@@ -10,6 +10,7 @@ import ./logbook { Call }
 import ./map_view
 import ./panel
 import ./picture { Picture }
+import ./scoring
 
 // The notice and the list of keys.
 const footer_rows = 2
@@ -82,7 +83,18 @@ fn hunt_screen(edit state: App) {
     () => map_view.during_hunt(game),
     rows => panel.during_hunt(game, rows),
   )
-  footer(state.notice, "←↑↓→ walk  a/d turn  A/D fine  Space plot  Enter search  ? help  q quit")
+  footer(
+    state.notice,
+    [
+      ("←↑↓→", "walk"),
+      ("a/d/A/D", "turn"),
+      ("Space", "plot"),
+      ("Enter", "search"),
+      ("Tab", "log"),
+      ("t/e/u", "call"),
+    ],
+    gap: " ",
+  )
 
   for (key, action) in action_keys {
     if ui.is_pressed(key) { state.act(action) }
@@ -99,10 +111,13 @@ fn log_screen(edit state: App, chosen: Size) {
     () => map_view.during_hunt(game, chosen),
     rows => panel.log(game, chosen, rows),
   )
-  footer(
-    app.describe_call(game, chosen),
-    "↑↓ choose  t true  e echo  u take back  Tab/Esc shut the log  ? help  q quit",
-  )
+  footer(app.describe_call(game, chosen), [
+    ("↑↓", "choose"),
+    ("t", "true"),
+    ("e", "echo"),
+    ("u", "take back"),
+    ("Tab/Esc", "shut the log"),
+  ])
 
   take_calls(edit state)
   if pressed_step() is some(by) { state.move_choice(by) }
@@ -130,7 +145,7 @@ fn review_screen(game: Hunt, seed: app.Seed, edit review: Review) {
     () => map_view.revealed(game, truth, selected),
     rows => panel.revealed(game, truth, selected, seed, rows),
   )
-  footer(review.explanation(), "↑↓ choose a bearing  n new forest  ? help  q quit")
+  footer(review.explanation(), [("↑↓", "choose a bearing"), ("n", "new forest")])
 }
 
 fn map_and_panel(focus: Tile, draw_map: fn() -> Picture, draw_panel: fn(Size) -> Picture) {
@@ -142,32 +157,45 @@ fn map_and_panel(focus: Tile, draw_map: fn() -> Picture, draw_panel: fn(Size) ->
   })
 }
 
-fn footer(notice: Str, keys: Str) {
+// Each key is brighter than what it does, since a hunt's only fit in 80 columns with a narrow gap.
+fn footer(notice: Str, keys: [(Str, Str)], gap: Str = "  ") {
   ui.label(notice, style: Style { bold: true })
-  ui.label(keys, style: Style { dim: true })
+  var runs = List<Run>()
+  for (key, effect) in keys + [("?", "help"), ("q", "quit")] {
+    runs.push(Run { text: if runs.is_empty() { "{key}" } else { "{gap}{key}" } })
+    runs.push(Run { text: " {effect}", style: Style { dim: true } })
+  }
+
+  ui.styled_text(runs, wraps: false)
 }
 
 const help_text = """
-  Find the hidden beacon before dark. Everything you do takes time.
+  Find the hidden beacon before dark. Only the log and calls take no time.
 
-   ←↑↓→ or hjkl   walk, quickest in clearings and slowest in thickets
-   a d            turn the antenna 15° and listen ({effort.listening} s)
-   A D            turn it 5°, to find the very peak
-   Space          plot a bearing the way the antenna points ({effort.plotting / 60} min)
-   Enter          search your tile and the 8 around it ({effort.searching / 60} min)
+   ←↑↓→ or hjkl  walk, quickest in clearings and slowest in thickets
+   a d, A D      turn the antenna 15°, or 5°, and listen ({effort.listening} s)
+   Space         plot a bearing the way the antenna points ({effort.plotting / 60} min)
+   Enter         search your tile and the 8 around it ({effort.searching / 60} min)
+   Tab           open the log: ↑↓ or k j choose, and Tab or Esc shuts it
+   t e, u        call the chosen or newest bearing true or an echo, or undo
 
-  Turn until the signal peaks, and plot a line. Do that again from
-  somewhere else, and search where the lines cross. Close to the
-  beacon the meter is pinned, so you'll have to trust your lines.
+  Turn until the signal peaks, and plot a line, best from a clearing. Do
+  that again elsewhere, and search where the lines cross. Close to the
+  beacon the meter is pinned, so trust your lines. Cliffs block the signal
+  and bounce it, so a line that runs into bare rock may be an echo.
 
-  Cliffs block the signal and bounce it. If a line runs into bare
-  rock, it may be an echo. Bearings are best from a clearing.
+  The log keeps each bearing's reading, ground and dial. A line is amber, or
+  blue if you call it true, or faint and broken if an echo. Calls can change
+  until the hunt ends. Only a win scores: 500, up to 500 for daylight, and
+  +{scoring.points_per_call} a right call or -{scoring.points_per_call} a wrong one, up to ±{scoring.calls_limit}. Any call on a stray, a
+  line at no signal, is wrong. A call doesn't count (×) if the meter was
+  pinned, or if an earlier one that counts is within {logbook.repeat_tiles} tiles and {logbook.repeat_degrees}° of it.
 
   Press Space to go on.
   """
 
 fn help_dialog(edit state: App) {
-  ui.dialog("help", "Forest Beacon Hunt", width: :fixed(74), () => {
+  ui.dialog("help", "Forest Beacon Hunt", width: :fixed(80), () => {
     ui.column(padding: (1, 0), () => ui.text(help_text))
     for key in [Key.char(' '), :enter, :escape, :char('?')] {
       if ui.is_pressed(key) { state.dialog = none }

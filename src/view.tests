@@ -92,6 +92,13 @@ test "the help fits on the screen, and no time passes while it's open" {
   expect player.state.game == Player().state.game
 }
 
+test "all of the keys are listed at the foot of 80 columns" {
+  expect screen_after("").lines()[23]
+    == "←↑↓→ walk a/d/A/D turn Space plot Enter search Tab log t/e/u call ? help q quit"
+  expect screen_after(" \t").lines()[23]
+    == "↑↓ choose  t true  e echo  u take back  Tab/Esc shut the log  ? help  q quit"
+}
+
 test "q asks before it ends a hunt" {
   var player = Player()
   expect player.press("q").contains("Leave the hunt?") and not player.session.has_quit()
