@@ -129,8 +129,11 @@ fn with_lines(game: Hunt, lines: [Line], chosen: Size?) -> Picture {
     }
   }
 
-  for dot in picture.ray(dot_at(game.position.center()), game.heading, antenna_dots) {
-    sheet.put_dot(dot, palette.white)
+  // The antenna would cover the start of a line that's just been plotted, so the log leaves it out.
+  if chosen is none {
+    for dot in picture.ray(dot_at(game.position.center()), game.heading, antenna_dots) {
+      sheet.put_dot(dot, palette.white)
+    }
   }
 
   for index in order.sorted_by(index => index == chosen) {

@@ -105,9 +105,9 @@ fn truth_of(game: Hunt) -> Debrief { game.debrief() else panic("the hunt is over
 
 test "the chosen line, and no other, runs on a band that shows without color too" {
   game = after([:turn(i8(each(0..72))), :plot, :turn(30), :plot, :walk(:south)])
-  (plain, sheet) = (during_hunt(game), during_hunt(game, chosen: 0))
+  (other, sheet) = (during_hunt(game, chosen: 1), during_hunt(game, chosen: 0))
   expect readback.dots_of(sheet).map(dot => (dot.x, dot.y, dot.cell.ink))
-    == readback.dots_of(plain).map(dot => (dot.x, dot.y, dot.cell.ink))
+    == readback.dots_of(other).map(dot => (dot.x, dot.y, dot.cell.ink))
 
   bearing = game.bearings[0]
   line = readback.dots_of(sheet)
@@ -173,6 +173,13 @@ test "an echo hides nothing of another line, whichever is newer or chosen" {
   expect alone.all(
     dot => both.any(other => (other.x, other.y, other.cell.ink) == (dot.x, dot.y, dot.cell.ink))
   )
+}
+
+test "with the log open, the antenna doesn't cover a line that's just been plotted" {
+  var game = after([:turn(i8(each(0, 11, 54))), :plot])
+  game.call(0, :echo)
+  dots = readback.dots_of(during_hunt(game, chosen: 0))
+  expect not dots.is_empty() and dots.all(dot => dot.cell.ink == palette.ash.color())
 }
 
 test "an echo's tag covers another on its tile only while it's chosen" {
