@@ -208,6 +208,13 @@ pub fn Hunt.readings(self) -> Readings {
       and level == meter.reception_at(@course.woods, @course.beacon, @position).level(heading)
   }
 
+  claim every heading in @swept {
+    any (listed, _) in result.swept { listed == heading }
+  }
+
+  // Only a pinned meter reads 100, which is how the log knows that it was pinned.
+  claim (result.now == 100) == meter.is_overloaded(@course.woods, @course.beacon, @position)
+
   heard = @reception_at(@position)
   Readings {
     now: heard.level(@heading),

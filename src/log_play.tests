@@ -203,6 +203,51 @@ fn map_of(screen: Str) -> Text {
     .join("")
 }
 
+type Press = Int where 0 <= it < 12
+type Presses = List<Press> where it.size <= 40
+
+// The log is kept here by hand, from what the panel showed before each plot.
+test "whatever is pressed, an entry keeps what the panel showed, and its last call" (
+  presses: Presses,
+) {
+  var player = Player(), entries = List<(Text, Text)>(), calls = List<Text>(), chosen: Int? = none
+  var screen = player.press("")
+  for key in ("_d_\t" + presses.map(press => "__\t\tjkldteu!"[press..press + 1]).join("")).chars {
+    (before, shown) = (player.state.game, panel_of(screen).words().list())
+    screen = player.play("{key}")
+    if player.state.review is not none { return }
+
+    match (key, chosen) {
+      ('_', none) => {
+        entries.push((word_after(shown, "Antenna"), word_after(shown, "Signal")))
+        calls.push("none")
+      }
+      ('\t', none) => chosen = entries.size - 1
+      ('\t', some(_)) => chosen = none
+      ('j', some(index)) => chosen = (index + 1) % entries.size
+      ('k', some(index)) => chosen = (index + entries.size - 1) % entries.size
+      ('t', _) => calls[chosen else (calls.size - 1)] = "true"
+      ('e', _) => calls[chosen else (calls.size - 1)] = "echo"
+      ('u', _) => calls[chosen else (calls.size - 1)] = "none"
+      else => {}
+    }
+
+    if key is 't' | 'e' | 'u' or chosen is not none {
+      expect player.state.game.seconds_left == before.seconds_left
+    }
+
+    expect screen.contains("▸") == (chosen is not none)
+    if chosen is some(index) {
+      (heading, level) = entries[index]
+      expect panel_of(screen).contains("▸ {index + 1} {heading} {calls[index]} {level} ")
+    }
+  }
+}
+
+fn word_after(words: [Str], label: Str) -> Text {
+  words[(words.find(label) else panic("the panel has this label")) + 1]
+}
+
 test "the log can be drawn on a screen of any size" (columns: u8, rows: u8) {
   var player = Player(size: (Int(columns), Int(rows)))
   _ = player.play("___\tk")

@@ -93,6 +93,15 @@ pub fn log(game: Hunt, chosen: Size, rows: Size) -> Picture {
   sheet
 }
 
+// The log gives away nothing but the readings that it keeps, so it can't tell a right call from a
+// wrong one.
+pub proof fn log_hides_the_beacon(game: Hunt, other: Hunt, chosen: Size, rows: Size) {
+  require game.differs_only_in_beacon(other), game.bearings == other.bearings
+  claim if log(game, chosen, rows) returns first and log(other, chosen, rows) returns second {
+    identical(first, second)
+  }
+}
+
 // A bearing's number and heading, with which it starts its row in a list.
 fn title(index: Size, bearing: Bearing) -> Text {
   "{index + 1}".pad_start(3) + " {compass.label(bearing.heading)}"

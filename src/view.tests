@@ -139,13 +139,22 @@ test "any keys can be pressed, and the beacon shows only once the hunt is over" 
   }
 }
 
-// The glyph and style of each cell, except the dial and the rows that report the meter's reading.
-fn apart_from_the_meter(frame: tui.Frame) -> List<(Char, Style)> {
+// The glyph and style of each cell, except the dial and the cells that report the meter's readings.
+fn apart_from_the_meter(frame: tui.Frame, state: App) -> List<(Char, Style)> {
   var cells = List<(Char, Style)>()
+  list_end = 3 + min(state.game.bearings.size, 7)
   for row, runs in frame.runs() {
-    line = runs.flat_map(run => run.text.char_list().map(glyph => (glyph, run.style)))
-    has_readings = row is 3..=11 | 13..=16
-    cells.extend(if has_readings { line.first_items(frame.columns - panel.columns) } else { line })
+    for column, cell in runs.flat_map(
+      run => run.text.char_list().map(glyph => (glyph, run.style))
+    ) {
+      is_reading = if state.chosen is none {
+        column >= 60 and row is 3..=11 | 13..=16
+      } else {
+        (column is 75..=77 and 3 <= row < list_end) or (column >= 60 and list_end + 3 <= row < 22)
+      }
+
+      if not is_reading { cells.push(cell) }
+    }
   }
 
   cells
@@ -161,7 +170,7 @@ fn expect_the_same_screens(beacon: Tile, keys: [Char]) {
       return
     }
 
-    expect apart_from_the_meter(one) == apart_from_the_meter(other)
+    expect apart_from_the_meter(one, first.state) == apart_from_the_meter(other, second.state)
   }
 }
 
@@ -169,6 +178,12 @@ test "until the hunt is over, only the meter depends on where the beacon is" {
   // These lines are an echo, a stray and a true bearing in the valley, and not in its copies.
   keys = "dddd jjjjjjjjaaaaaaaa dddddddd \r? q\x1b"
   expect_the_same_screens(each(Tile { x: 0, y: 0 }, Tile { x: 3, y: 6 }), keys.char_list())
+}
+
+test "until the hunt is over, a right call looks just like a wrong one" {
+  // The meter is never pinned on this walk, for any of these beacons.
+  keys = "dddd et\tejq\x1b\tD tjjjjjjjjaaaaaaaa edddddddd t\tkkeukt\t"
+  expect_the_same_screens(each(Tile { x: 14, y: 2 }, Tile { x: 20, y: 12 }), keys.char_list())
 }
 
 type KeyNumber = Int where 0 <= it < 13

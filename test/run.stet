@@ -43,7 +43,11 @@ fn play(columns: tui.Dimension, rows: tui.Dimension, steps: [(Text, Text)]) {
 }
 
 fn main() {
-  play(80, 24, [(" ddd ", "Bearing 1 is plotted at 045°"), ("qg", "YOU GAVE UP")])
+  play(80, 24, [
+    (" ddd ", "Bearing 1 is plotted at 045°"),
+    ("\tt", "▸  1 045° true"),
+    ("qg", "YOU GAVE UP"),
+  ])
 
   // The largest forest, with as many bearings as its 340 minutes of daylight allow.
   var steps: List<(Text, Text)> = [(" ", "5:40:00")]
@@ -51,6 +55,13 @@ fn main() {
     steps.push((" ".repeat(20), "Bearing {20 * batch} is plotted"))
   }
 
+  // Every one so far is called in the log, and all but the first are repeats.
+  steps.push(("\t", "▸320 000° none"))
+  for batch in 1..=16 {
+    steps.push(("je".repeat(20), "Bearing {20 * batch} is called an echo"))
+  }
+
+  steps.push(("\t", "Antenna"))
   steps.push((" ".repeat(20), "NIGHT HAS FALLEN"))
   steps.push(("n", "A beacon is transmitting"))
   steps.push(("qg", "YOU GAVE UP"))
