@@ -55,12 +55,9 @@ fn main() {
     steps.push((" ".repeat(20), "Bearing {20 * batch} is plotted"))
   }
 
-  // Every one so far is called in the log, and all but the first are repeats.
+  // The choice wraps round to the first twenty, whose calls all repeat the first.
   steps.push(("\t", "▸320 000° none"))
-  for batch in 1..=16 {
-    steps.push(("je".repeat(20), "Bearing {20 * batch} is called an echo"))
-  }
-
+  steps.push(("je".repeat(20), "▸ 20 000° echo"))
   steps.push(("\t", "Antenna"))
   steps.push((" ".repeat(20), "NIGHT HAS FALLEN"))
   steps.push(("n", "A beacon is transmitting"))
