@@ -73,7 +73,7 @@ fn plot(edit sheet: Picture, line: Line, ink: Rgb) {
 }
 
 // An echo is dashed. The gaps are fixed to the map, so that two echoes along one line don't fill
-// each other's, and they straddle the tiles, so that the shortest line still has a dash.
+// each other's, and they straddle the tiles, so that a line one tile long still shows.
 fn dots_as_called(line: Line, sheet: Picture) -> List<Dot> {
   dots = dots_along(line, sheet)
   if line.call != :echo { return dots }

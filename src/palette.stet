@@ -14,4 +14,4 @@ pub const sand = Rgb(215, 185, 130)
 pub const red = Rgb(255, 105, 95)
 pub const violet = Rgb(75, 45, 185)
 pub const sky = Rgb(110, 225, 255)
-pub const ash = Rgb(165, 165, 160)
+pub const ash = Rgb(148, 148, 142)

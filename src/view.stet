@@ -157,7 +157,7 @@ fn map_and_panel(focus: Tile, draw_map: fn() -> Picture, draw_panel: fn(Size) ->
   })
 }
 
-// Each key is brighter than what it does, since a hunt's only fit in 80 columns with a narrow gap.
+// The keys of a hunt fit in 80 columns only with a narrow gap, so each is brighter than its effect.
 fn footer(notice: Str, keys: [(Str, Str)], gap: Str = "  ") {
   ui.label(notice, style: Style { bold: true })
   var runs = List<Run>()
