@@ -45,17 +45,16 @@ None.
 - Lines can't be erased. Their tags on the map show the last two digits of their numbers.
 - The log opens only once there's a bearing, with the newest chosen, and the choice wraps round.
   While it's open, I can't walk, turn, plot or search, but help and leaving work.
-- The log shows the chosen bearing's ground and dial, and the map picks out its line and scrolls to
-  its tile. The chosen entry shows down to 9 rows, where the dial may be cut off.
-- A new bearing is uncalled. With the log shut, a call goes to the newest. The log and calls use no
-  daylight, and a call can be changed until the hunt ends.
-- A line that's called an echo is faint and broken, and never hides another line.
-- A call doesn't count if the meter was pinned, or if an earlier bearing whose call counts was
-  plotted within three tiles, both across and down, and points within 20° of it. The log marks such
-  a call, and says why for the chosen one.
-- A call that counts earns 25 if it's the bearing's verdict, and otherwise loses 25. The sum is held
-  between −200 and 200, and added to a winning score.
+- The chosen bearing's line runs on a violet band, and a map that doesn't fit scrolls to its tile.
+  The antenna is left off the map while the log is open.
+- The chosen entry, its ground and why its call doesn't count all show down to 9 rows. Under 19, its
+  dial may be cut off.
+- A line that's called an echo goes under the other lines, even while it's chosen. Where bearings
+  share a tile, the tag is the chosen one's, or else the newest that isn't called an echo, if any.
+- A call that's both pinned and a repeat is put down to the meter. A repeat names the first call
+  that it repeats.
 - After any hunt, the list shows each call as right, wrong or not counted, and how many of those
-  that count were right. A win shows its parts: the find, the daylight and the calls.
-- A hunt that's lost or given up scores 0, whatever its calls. Nothing is saved.
+  that count were right. A win shows its parts: the find, the daylight and the calls. If the window
+  is too short for the chosen entry as well, the legend is left out and the parts share a row.
+- Nothing is saved.
 - Seeds run from 0 to 999999, and `n` takes the next one.

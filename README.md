@@ -17,11 +17,24 @@ the window.
 | `a` `d` | Turn the antenna 15° and listen, or 5° with Shift | 10 s |
 | Space | Plot a bearing the way the antenna points | 1 min |
 | Enter | Search your tile and the eight around it | 8 min |
+| Tab | Open or shut the log, where Up and Down or `k` `j` choose a bearing, and Esc shuts it too | |
+| `t` `e` `u` | Call the chosen bearing true or an echo, or take the call back. With the log shut, it's the newest | |
 | `?` `q` | Help, and quit or give up | |
 
-The clock only runs when you act. Finding the beacon scores 500, and up to 500 more for the daylight
-that's left. Afterward the map shows the beacon and the shadows that the cliffs cast. Up and Down
-step through your bearings, tracing each echo back to the beacon, and `n` deals the next forest.
+The clock only runs when you act. Finding the beacon scores 500, up to 500 more for the daylight
+that's left, and up to 200 more or less for your calls. Afterward the map shows the beacon and the
+shadows that the cliffs cast, and the list shows which calls were right. Up and Down step through
+your bearings, tracing each echo back to the beacon, and `n` deals the next forest.
+
+## The log and calls
+- The log keeps each bearing's heading, reading, ground and dial, as they were when you plotted it.
+- A line is amber until you call it, blue if you call it true, and faint and broken if you call it
+  an echo. You can change a call until the hunt ends.
+- A call earns 25 if it's the bearing's verdict, and otherwise loses 25, so any call on a stray
+  loses. The sum is held between −200 and 200. A hunt that's lost or given up scores 0.
+- A call doesn't count if the meter was pinned. Nor does a repeat, where an earlier bearing whose
+  call counts was plotted within three tiles, both across and down, and points within 20° of it.
+  The log marks both with ×.
 
 ## Reading the signal
 - The signal travels in straight lines and fades with distance. Rock blocks it, and any rock face
@@ -51,15 +64,25 @@ step through your bearings, tracing each echo back to the beacon, and `n` deals 
     or the edge uses none, and daylight never comes back.
   - You move a tile at a time, only by walking, and are never in rock or off the map. Only a turn
     moves the antenna, and by just the angle that's asked for.
-  - A bearing records where you stood and how the antenna pointed, and never changes.
+  - A bearing records where you stood, how the antenna pointed, and what the meter read at that
+    heading and at each that you'd swept from there. It starts uncalled, and only its call changes.
   - You win just when you search on or next to the beacon.
   - The dealer's walk (see below) wins when it's played, with any turns and plots at its two spots
     that add up to less than 40 minutes.
+- Calls and the score
+  - A call changes nothing in the hunt but that bearing's call, and nothing at all once it's over.
+  - A call counts just when the meter wasn't pinned and it isn't a repeat. Only a pinned meter reads
+    100, and no two calls that count are within three tiles and 20° of each other.
+  - A call that counts is right just when it's the bearing's verdict.
+  - A win scores its three parts as above, which come to between 300 and 1200. Any other hunt
+    scores 0.
 - The hidden beacon
-  - The debrief that reveals it is given only once the hunt is over.
-  - Take two hunts that differ only in where the beacon is. The maps that are drawn during them are
-    the same in every glyph and color, and so are the panels if the meter's readings are the same.
-    The daylight that you start with depends only on the forest's size.
+  - The debrief that reveals it, and says which calls were right, is given only once the hunt is
+    over.
+  - Take two hunts that differ only in where the beacon is, with the same lines and calls. The maps
+    that are drawn during them are the same in every glyph and color, and so are the panels and the
+    logs if the meter's readings are the same. The daylight that you start with depends only on the
+    forest's size.
 - The debrief
   - A bearing that's judged true points within 20° of a beacon that was in sight. One that's judged
     an echo points within 20° of a rock that was in sight of both you and the beacon. One is a
@@ -87,6 +110,10 @@ other.
 - The keys, and all that's drawn: that lines, the dial's spokes and its needle run the way the
   antenna pointed, that the panel and the spokes' lengths show the meter's readings, and the
   revealed map's lines, colors, shadows and traces of echoes.
-- That the whole screen, with its notices and dialogs, doesn't give the beacon away.
+- The log on the screen: that it shows what was recorded, that a call goes to the bearing that you
+  chose, and that you can't act while it's open. Also how called lines look, that a call doesn't
+  move one, and that the final list and score show what was worked out.
+- That the whole screen, with its notices and dialogs, doesn't give away the beacon, or whether a
+  call is right.
 - That the dealer finds a forest, that the beacon is a good way off, and that a simulated player
   with only the map and the meter usually wins.
