@@ -281,6 +281,7 @@ pub fn Hunt.debrief(self) -> Debrief? {
     truth.score.find == 500
       and truth.score.daylight == 500 * @seconds_left / @course.daylight
       and truth.score.calls == points_for(truth.marks)
+      and truth.score.total() == 500 + truth.score.daylight + truth.score.calls
   }
 
   if @status is :hunting { return none }
