@@ -1,7 +1,10 @@
 # Notes
 
 ## Open questions about the spec
-None.
+- **Should "Find now" allow for the calls?** It's asked to be the score that a find would get, but
+  that moves by 25 with each right or wrong call, which would break rule 9. So it leaves the calls
+  out, and where one counts, a win can score up to 200 more or less than it showed. It could
+  instead take every call to be right, or show the range, and still keep rule 9.
 
 ## Rules that must always hold
 1. **The meter never lies.** All that I hear comes straight from the beacon or by one bounce off a
@@ -19,6 +22,7 @@ None.
    ever change.
 9. **Until the hunt is over, nothing tells me whether a call is right.**
 10. **A call never changes a reading, a verdict, the daylight or where a line runs.**
+11. **Showing "Find now" uses no daylight, and changes no final score.**
 
 ## Other rules that a player would notice
 - "Open ground" is a clearing. A clearing can still be in a cliff's shadow, and the clearings' lead
@@ -49,6 +53,9 @@ None.
   The antenna is left off the map while the log is open.
 - The chosen entry, its ground and why its call doesn't count all show down to 9 rows. Under 19, its
   dial may be cut off.
+- "Find now" is under the meter, or under the dial in the log, and shows with 20 rows or more. With
+  19, it shows only in a log of one bearing. The log lists one entry fewer to make room for it, but
+  never fewer than two.
 - A line that's called an echo goes under the other lines, even while it's chosen. Where bearings
   share a tile, the tag is the chosen one's, or else the newest that isn't called an echo, if any.
 - A call that's both pinned and a repeat is put down to the meter. A repeat names the first call
