@@ -222,6 +222,17 @@ pub fn Hunt.readings(self) -> Readings {
   }
 }
 
+// What a search would score if it began now and found the beacon. The calls are left out, since
+// their points would tell the player which are right.
+pub fn Hunt.score_if_found(self) -> Int {
+  claim result == 500 + 500 * max(@seconds_left - 8 * 60, 0) / @course.daylight
+
+  // The daylight never takes anything away, and the search always uses some.
+  claim 500 <= result < 1000
+
+  scoring.for_a_win(max(@seconds_left - effort.searching, 0), @course.daylight, marks: []).total()
+}
+
 // What a bearing was a bearing on. It has no source if it was a stray, which pointed at no signal.
 pub data Verdict { bearing: Bearing, source: Source? }
 

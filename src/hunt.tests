@@ -69,6 +69,13 @@ test "a quicker find scores more" {
   expect after([:give_up]).debrief()?.score.total() == 0
 }
 
+test "the score if found allows for the search, and is what the search then scores" {
+  // The walk takes 6 minutes, so the first three leave 1 second, 8 minutes, and 2 seconds more.
+  (daylight, score) = each((361, 500), (840, 500), (842, 501), (3600, 883))
+  expect after(east(7), daylight).score_if_found() == score
+  expect after(east(7) + [:search], daylight).debrief()?.score.total() == score
+}
+
 test "the dealer's solution wins, with two of the slowest sweeps on the way" (seed: Int) {
   dealer.Deal { course, solution } = dealer.deal(seed, Extent { width: 30, height: 22 })
   var game = Hunt.new(course)
