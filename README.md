@@ -26,6 +26,10 @@ that's left, and up to 200 more or less for your calls. Afterward the map shows 
 shadows that the cliffs cast, and the list shows which calls were right. Up and Down step through
 your bearings, tracing each echo back to the beacon, and `n` deals the next forest.
 
+During a hunt, "Find now" beside the map is what you'd score if you searched this moment and found
+the beacon, allowing for the search's 8 minutes. It leaves out the points for your calls, since they
+would tell you which are right. A window with fewer than 20 rows may have no room for it.
+
 ## The log and calls
 - The log keeps each bearing's heading, reading, ground and dial, as they were when you plotted it.
 - A line is amber until you call it, blue if you call it true, and faint and broken if you call it

@@ -1,5 +1,6 @@
-// The instruments beside the map: the daylight, the antenna's dial, the meter and a legend.
-// The log takes their place while it's open, and the result once the hunt is over.
+// The instruments beside the map: the daylight, the antenna's dial, the meter, what a find would
+// score and a legend. The log takes their place while it's open, and the result once the hunt is
+// over.
 import ./compass { Degrees }
 import ./effort
 import ./forest { Cover }
@@ -17,8 +18,8 @@ pub const columns = 20
 // A blank column is left on each side.
 const inner = columns - 2
 
-// The legend comes last, since a short terminal cuts it off. If the dial would push any of the
-// meter off too, the meter goes above it.
+// The score and the legend come last, since a short terminal cuts them off. If the dial would push
+// any of the meter off too, the meter goes above it.
 pub fn during_hunt(game: Hunt, rows: Size) -> Picture {
   var sheet = Picture(columns, rows, palette.casing)
   daylight(edit sheet, game)
@@ -40,6 +41,7 @@ pub fn during_hunt(game: Hunt, rows: Size) -> Picture {
     palette.text,
   )
 
+  find_now(edit sheet, 17, game)
   for index, cover in Cover.all {
     legend(edit sheet, 18 + index, map_view.terrain_under(cover), "{effort.walking(cover)}s")
   }
@@ -62,14 +64,18 @@ fn daylight(edit sheet: Picture, game: Hunt) {
   bar(edit sheet, 1, game.seconds_left, game.daylight(), light)
 }
 
-// The list of bearings, scrolled to the chosen one, and then that one's ground and dial. The list
-// leaves room for the dial, unless it would have fewer than two rows.
+fn find_now(edit sheet: Picture, row: Int, game: Hunt) {
+  entry(edit sheet, row, "Find now", "{game.score_if_found()}", palette.amber)
+}
+
+// The list of bearings, scrolled to the chosen one, then that one's ground and dial, and last the
+// score. The list leaves room for them all, unless it would have fewer than two rows.
 pub fn log(game: Hunt, chosen: Size, rows: Size) -> Picture {
   var sheet = Picture(columns, rows, palette.casing)
   daylight(edit sheet, game)
 
   sheet.write(1, 2, "No. Aim  Call Sig", palette.muted)
-  (top, shown) = (3, min(max(rows - 15, 2), game.bearings.size))
+  (top, shown) = (3, min(max(rows - 16, 2), game.bearings.size))
   first = max(chosen + 1 - shown, 0)
   standings = logbook.standings(game.bearings)
   for row, bearing in game.bearings[first..first + shown] {
@@ -90,6 +96,7 @@ pub fn log(game: Hunt, chosen: Size, rows: Size) -> Picture {
   }
 
   dial(edit sheet, below + 3, bearing.heading, bearing.readings)
+  find_now(edit sheet, below + 12, game)
   sheet
 }
 

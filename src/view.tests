@@ -142,7 +142,7 @@ test "any keys can be pressed, and the beacon shows only once the hunt is over" 
 // The glyph and style of each cell, except the dial and the cells that report the meter's readings.
 fn apart_from_the_meter(frame: tui.Frame, state: App) -> List<(Char, Style)> {
   var cells = List<(Char, Style)>()
-  list_end = 3 + min(state.game.bearings.size, 7)
+  list_end = 3 + min(state.game.bearings.size, 6)
   for row, runs in frame.runs() {
     for column, cell in runs.flat_map(
       run => run.text.char_list().map(glyph => (glyph, run.style))
@@ -150,7 +150,7 @@ fn apart_from_the_meter(frame: tui.Frame, state: App) -> List<(Char, Style)> {
       is_reading = if state.chosen is none {
         column >= 60 and row is 3..=11 | 13..=16
       } else {
-        (column is 75..=77 and 3 <= row < list_end) or (column >= 60 and list_end + 3 <= row < 22)
+        (column is 75..=77 and 3 <= row < list_end) or (column >= 60 and 3 <= row - list_end < 12)
       }
 
       if not is_reading { cells.push(cell) }

@@ -55,6 +55,9 @@ fn main() {
     steps.push((" ".repeat(20), "Bearing {20 * batch} is plotted"))
   }
 
+  // 20 minutes are left, and a search would take 8 of them.
+  steps.push(("", "Find now       517"))
+
   // The choice wraps round to the first twenty, whose calls all repeat the first.
   steps.push(("\t", "▸320 000° none"))
   steps.push(("je".repeat(20), "▸ 20 000° echo"))

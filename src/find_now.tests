@@ -1,0 +1,102 @@
+// Plays by the keys, and reads "Find now" off the screen.
+import ./player { Player }
+
+// In seed 0, this ends beside the beacon.
+const walk = "hjhhhhhhjhhhjhhkhhkkkhhhhhhhk"
+
+fn figure(screen: Str) -> Int? {
+  rest = try screen.cut_text("Find now").1
+  rest.lines()[0].trim().to_int() else panic("a number follows the label")
+}
+
+fn expect_a_win(screen: Str, score: Int) {
+  expect screen.contains("BEACON FOUND!") and screen.contains("Score          {score}")
+  expect figure(screen) is none
+}
+
+test "a step lowers the figure, and walking into a cliff doesn't" {
+  var player = Player.on_seed_zero()
+  expect figure(player.play("")) == 955
+  expect figure(player.play("l")) == 950
+  screen = player.play("l")
+  expect screen.contains("too steep") and figure(screen) == 950
+}
+
+test "the figure is the same with the log open" {
+  var player = Player.on_seed_zero()
+  expect figure(player.play("dddDD_")) == 945
+  screen = player.play("\t")
+  expect screen.contains("▸  1 055°") and figure(screen) == 945
+}
+
+test "a find scores what the figure showed" {
+  var player = Player.on_seed_zero()
+  (keys, clock, score) = each(
+    (walk, "1:05:30", 819),
+    ("!".repeat(8) + walk, "0:01:30", 500),
+    (walk + "_t", "1:04:30", 813),
+  )
+  screen = player.play(keys)
+  expect screen.contains("Daylight   {clock}") and figure(screen) == score
+  expect_a_win(player.play("!"), score)
+}
+
+test "searches that fail bring the figure down to 500, and it's gone at nightfall" {
+  var player = Player.on_seed_zero()
+  expect figure(player.play("!")) == 911
+  expect figure(player.play("!".repeat(9))) == 511
+  expect figure(player.play("!")) == 500
+  screen = player.play("!")
+  expect screen.contains("NIGHT HAS FALLEN") and figure(screen) is none
+}
+
+test "the figure is gone after giving up, and starts again in the next forest" {
+  var player = Player.on_seed_zero()
+  screen = player.play("dddDD_" + each("", "\t") + "qg")
+  expect screen.contains("Score            0") and figure(screen) is none
+  expect figure(player.play("n")) == 955
+}
+
+test "the figure doesn't tell a right call from a wrong one, though the final score does" {
+  var player = Player.on_seed_zero()
+  (call, score) = each(("e", 834), ("t", 784), ("u", 809))
+  expect figure(player.play("dddDD_" + call)) == 945
+  expect figure(player.play("\t")) == 945
+  expect figure(player.play("\t" + walk)) == 809
+  expect_a_win(player.play("!"), score)
+}
+
+test "at 40 by 9, the figure gives way to the meter and the chosen entry" {
+  var player = Player.on_seed_zero()
+  _ = player.play("dddDD_")
+  player.session.resize((40, 9))
+  screen = player.play("")
+  for text in [
+    "Daylight   1:28:10",
+    "Antenna       055°",
+    "Signal          46",
+    " ████████▍",
+    "Best so far     46",
+    "Trees: blurred",
+  ] {
+    expect screen.contains(text)
+  }
+
+  log = player.play("\t")
+  expect log.contains("▸  1 055°") and log.contains("Under trees")
+  expect figure(screen) is none and figure(log) is none
+}
+
+test "the figure shows with 20 rows or more, and with 19 in a log of one bearing" {
+  (rows, bearings) = (each(9..=26), each(1, 2, 12))
+  var player = Player(size: (each(40, 80), rows))
+  expect (figure(player.play("_".repeat(bearings))) is not none) == (rows >= 20)
+  expect (figure(player.play("\t")) is not none) == (rows >= 20 or (rows == 19 and bearings == 1))
+}
+
+test "with 24 rows, the whole legend still shows, and the log lists six entries" {
+  var player = Player()
+  screen = player.play("_".repeat(12))
+  expect [" 30s", " 60s", " 150s", " echoes"].all(note => screen.contains(note))
+  expect player.play("\t").count("000° none") == 6
+}
