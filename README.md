@@ -80,6 +80,9 @@ would tell you which are right. A window with fewer than 20 rows may have no roo
   - A call that counts is right just when it's the bearing's verdict.
   - A win scores its three parts as above, which come to between 300 and 1200. Any other hunt
     scores 0.
+  - "Find now" is 500, plus the daylight's points for what a search would leave, which are never
+    negative. A search that wins scores that figure plus the points for the calls, and so just that
+    figure if no call counts.
 - The hidden beacon
   - The debrief that reveals it, and says which calls were right, is given only once the hunt is
     over.
@@ -117,6 +120,7 @@ other.
 - The log on the screen: that it shows what was recorded, that a call goes to the bearing that you
   chose, and that you can't act while it's open. Also how called lines look, that a call doesn't
   move one, and that the final list and score show what was worked out.
+- That the screen shows "Find now" as it was worked out, only during a hunt, and where there's room.
 - That the whole screen, with its notices and dialogs, doesn't give away the beacon, or whether a
   call is right.
 - That the dealer finds a forest, that the beacon is a good way off, and that a simulated player

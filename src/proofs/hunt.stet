@@ -1,4 +1,5 @@
-// Ties the dealer's reckoning to what `Hunt.act` really charges. Nothing in the game calls this.
+// Ties the dealer's reckoning, and the score that's shown during a hunt, to what `Hunt.act` really
+// charges. Nothing in the game calls this.
 part of hunt
 
 // A player who walks a fair solution wins, however they spend up to 40 minutes on turning the
@@ -83,4 +84,20 @@ fn take_bearings(edit game: Hunt, actions: [Action]) {
 
     game.act(action)
   }
+}
+
+// A search that wins scores what was shown just before it, plus the points for the calls. If no
+// call counts, it scores just what was shown.
+pub fn a_find_scores_what_was_shown(take game: Hunt) -> Bool {
+  require game.status is :hunting
+  claim result
+
+  shown = game.score_if_found()
+  has_a_call_that_counts = logbook.standings(game.bearings).any(standing => standing is :counts)
+  game.act(:search)
+  if game.status is not :found { return true }
+
+  truth = game.debrief() else return false
+  truth.score.total() == shown + truth.score.calls
+    and (has_a_call_that_counts or truth.score.calls == 0)
 }
