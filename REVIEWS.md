@@ -9,12 +9,15 @@ All of it was on the built program, through a terminal.
 - 200 random hunts at four sizes, about 32,000 keys, against a separate model that took the terrain
   and the beacon off the screen. The place, clock, meter, "Find now", chosen log entry, 3,631
   verdicts and every final score agreed. The hunts changed and took back earlier calls.
+- The same hunts with all their keys sent at once. 198 ended on the same screen. The other two did
+  on both reruns, so I had probably read the screen too early on a busy machine.
 - A line at each of the 72 headings, uncalled, true and echo. No dot was over half a dot off course.
 - About 1,000 deals at seven sizes, with the smallest, largest and thinnest forests. The slowest
   took 0.3 s. On the largest, with 280 called bearings, a key took under 0.1 s.
 - Keys under both dialogs, in the log and after the hunt; `n` twice, and from seed 999999; pasted
   text; keypad and modified keys; bad seeds; no terminal; signals and a hangup.
-- Resizing every screen but the help from 0 by 0 to 500 by 150 and back, which restored it exactly.
+- Resizing the help, the hunt, the log and the result from 0 by 0 to 500 by 150 and back, which
+  restored each exactly.
 
 ### For the owner to decide
 1. **"Find now" isn't the score that a find gets, once a call counts.** In seed 0, type `_t`, then
