@@ -34,6 +34,8 @@ would tell you which are right. A window with fewer than 20 rows may have no roo
 - The log keeps each bearing's heading, reading, ground and dial, as they were when you plotted it.
 - A line is amber until you call it, blue if you call it true, and faint and broken if you call it
   an echo. You can change a call until the hunt ends.
+- After the hunt, each bearing gets a verdict: true, an echo, or a stray, which missed the signal.
+  It goes by what you heard, so a line from a shadow is never true, even if it crosses the beacon.
 - A call earns 25 if it's the bearing's verdict, and otherwise loses 25, so any call on a stray
   loses. The sum is held between −200 and 200. A hunt that's lost or given up scores 0.
 - A call doesn't count if the meter was pinned. Nor does a repeat, where an earlier bearing whose
@@ -50,19 +52,22 @@ would tell you which are right. A window with fewer than 20 rows may have no roo
 - Within four tiles of the beacon, with no rock between, the meter is pinned whichever way you point.
 
 ## What's proved, checked and tested
+Here, "in sight" means that no rock is in the way, and "pinned" that the meter reads 100.
+
 **Proved**
 - The signal
   - Each signal that reaches you comes straight from the beacon, or by one bounce off a real rock,
     and passes through no rock. Only a rock that its line touches can stop it.
   - None is left out. You get the direct signal if nothing is in the way, and an echo from every
     rock face that's in sight of both you and the beacon.
-  - The meter is pinned when the beacon is in sight and within four tiles. Anywhere else, it reads 0
-    just when no signal arrives, and otherwise its loudest heading points within 20° of one that
-    does. If the beacon is in sight, that one is the beacon, and never an echo.
+  - The meter is pinned just when the beacon is in sight and within four tiles, as the crow flies.
+    It reads 0 just when no signal reaches you.
+  - Anywhere else, its loudest heading points within 20° of a signal that reaches you. If the beacon
+    is in sight, that signal is the beacon's own, and never an echo.
 - Open ground, where there's a signal and the meter isn't pinned
   - A clearing's peak is louder than it would be if that same tile had trees or a thicket.
-  - With the beacon in sight, the loudest heading in a clearing is within 2° of it. Under leaves,
-    every heading within 8° of it is as loud as any.
+  - A clearing's peak is sharper. This is proved only with the beacon in sight: the loudest heading
+    is then within 2° of it, while under leaves the peak is flat for at least 8° to each side.
 - The hunt
   - Each action uses just the daylight in the table above, or all that's left. Walking into a cliff
     or the edge uses none, and daylight never comes back.
@@ -71,41 +76,41 @@ would tell you which are right. A window with fewer than 20 rows may have no roo
   - A bearing records where you stood, how the antenna pointed, and what the meter read at that
     heading and at each that you'd swept from there. It starts uncalled, and only its call changes.
   - You win just when you search on or next to the beacon.
-  - The dealer's walk (see below) wins when it's played, with any turns and plots at its two spots
-    that add up to less than 40 minutes.
+  - Every forest that's dealt can be won, by someone who knows the way. There's a walk to the beacon
+    that wins even if you stop at two clearings to take bearings, for under 40 minutes in all.
 - Calls and the score
   - A call changes nothing in the hunt but that bearing's call, and nothing at all once it's over.
-  - A call counts just when the meter wasn't pinned and it isn't a repeat. Only a pinned meter reads
-    100, and no two calls that count are within three tiles and 20° of each other.
+  - A call counts just when the meter wasn't pinned and it isn't a repeat. No two calls that count
+    are within three tiles and 20° of each other.
   - A call that counts is right just when it's the bearing's verdict.
   - A win scores its three parts as above, which come to between 300 and 1200. Any other hunt
     scores 0.
-  - "Find now" is 500, plus the daylight's points for what a search would leave, which are never
-    negative. A search that wins scores that figure plus the points for the calls, and so just that
-    figure if no call counts.
+  - "Find now" is 500, plus the points for any daylight that would be left after a search. A search
+    that wins scores just that figure if no call counts. Otherwise, the calls add or take away up to
+    200.
 - The hidden beacon
-  - The debrief that reveals it, and says which calls were right, is given only once the hunt is
+  - The beacon's place, the verdicts and which calls were right are given out only once the hunt is
     over.
-  - Take two hunts that differ only in where the beacon is, with the same lines and calls. The maps
-    that are drawn during them are the same in every glyph and color, and so are the panels and the
-    logs if the meter's readings are the same. The daylight that you start with depends only on the
-    forest's size.
-- The debrief
-  - A bearing that's judged true points within 20° of a beacon that was in sight. One that's judged
-    an echo points within 20° of a rock that was in sight of both you and the beacon. One is a
-    stray only if there was no signal, or the loudest at its heading came from more than 20° away.
-    If several were equally loud, the one that's nearest to the line counts.
+  - Until then, nothing that's drawn on the map depends on where the beacon is. The panel and the
+    log depend on it only through the meter's readings.
+  - The daylight that you start with depends only on the forest's size.
+- The verdicts and the shadows
+  - A bearing that's judged true points within 20° of a beacon that was in sight.
+  - One that's judged an echo points within 20° of a rock that was in sight of both you and the
+    beacon.
+  - One is a stray only if there was no signal, or the loudest at its heading came from more than
+    20° away. If several were equally loud, the one that's nearest to the line counts.
   - One that's plotted with the meter pinned is never an echo. It's true if it points within 20° of
     the beacon, and otherwise a stray. From the beacon's own tile, any direction counts as true.
-  - Its shadow is just the tiles that rock hides from the beacon.
+  - The shadows are just the tiles that rock hides from the beacon.
 
 **Where the proofs stop.** They take on trust the compass direction between two points, which is
 tested on every offset that fits in the largest forest, and a few small tested helpers, such as
-where a tile's center is. They cover calls that return, and don't rule out a panic. Apart from
-hiding the beacon, they end before anything is drawn.
+where a tile's center is. They don't rule out a crash or a hang. Apart from hiding the beacon, they
+end before anything is drawn.
 
-**Checked on every deal.** The dealer draws forests until one passes, and it's proved to deal no
-other.
+**Checked on every deal.** The game draws forests at random until one passes these checks, and it's
+proved to deal no other.
 - There's a walk to the beacon that leaves 40 minutes to spare, by way of two spots in clearings
   whose true bearings cross at 30° to 150°.
 - A greater share of the clearing tiles are in sight of the beacon than of the tree tiles, or of the
@@ -123,5 +128,6 @@ other.
 - That the screen shows "Find now" as it was worked out, only during a hunt, and where there's room.
 - That the whole screen, with its notices and dialogs, doesn't give away the beacon, or whether a
   call is right.
-- That the dealer finds a forest, that the beacon is a good way off, and that a simulated player
-  with only the map and the meter usually wins.
+- That some forest passes the checks, and that the beacon is a good way off.
+- That you can find the beacon without knowing the way. A simulated player with only the map and the
+  meter wins at least 30 of 40 hunts at 80 by 24.
