@@ -1,8 +1,10 @@
 // Plays the game by its keys, in a Session, which runs the view with no terminal.
+import colors { ColorSupport }
 import extra/term_ui as ui
 import extra/tui
 import ./app { App }
 import ./hunt { Hunt }
+import ./readback { Screen }
 import ./sketch
 import ./view
 
@@ -58,3 +60,5 @@ pub fn Player.press(edit self, keys: Str) -> Text { @frame_after(keys).text() }
 pub fn Player.play(edit self, keys: Str) -> Text {
   @press(keys.replace(" ", "").replace("_", " ").replace("!", "\r"))
 }
+
+pub fn Player.screen_in(edit self, depth: ColorSupport) -> Screen { Screen(@frame_after(""), depth) }

@@ -1,5 +1,7 @@
 // Reads a picture back off the screen, so that a test sees what a player would.
-import extra/tui { Color, Frame }
+import colors { ColorSupport }
+import extra/tui { Color, Frame, Style }
+import ./grid { Tile }
 import ./picture { Picture }
 
 pub data ScreenCell { column: Int, row: Int, glyph: Char, ink: Color, paper: Color }
@@ -56,3 +58,35 @@ pub fn ScreenDot.is_on_ray(self, origin: (F64, F64), degrees: Int) -> Bool {
   (along, aside) = @against_line(origin, F64(degrees))
   along > 0.0 and aside <= 0.501
 }
+
+pub const depths: List<ColorSupport> = [:true_color, :ansi256, :ansi16, :no_color]
+
+// A cell as the eye sees it. In color, reverse video only swaps the two colors, so it's undone.
+pub data Look { glyph: Char, style: Style }
+
+fn look_of(glyph: Char, style: Style) -> Look {
+  if not style.reverse or style.color is :usual { return Look { glyph, style } }
+  Look { glyph, style: Style { ..style, color: style.background, background: style.color, reverse: false } }
+}
+
+pub fn Look.has_dots(self) -> Bool { Int(@glyph) / 256 == 0x28 }
+
+// What's behind the glyph.
+pub fn Look.backdrop(self) -> (Color, Bool) { (@style.background, @style.reverse) }
+
+pub data Screen { rows: List<List<Look>> }
+
+// What a terminal with only these colors makes of a frame.
+pub fn Screen.new(frame: Frame, depth: ColorSupport) -> Screen {
+  var display = tui.Display.new(tui.Modes { palette: depth })
+  var pane = tui.Pane.new(frame.columns, frame.rows, 0)
+  _ = pane.push(display.draw(frame))
+  Screen {
+    rows: pane.frame(0).runs().map(
+      runs => runs.flat_map(run => run.text.char_list().map(glyph => look_of(glyph, run.style)))
+    ),
+  }
+}
+
+// The two cells of a tile, on a map that starts in the screen's corner.
+pub fn Screen.at(self, tile: Tile) -> List<Look> { @rows[tile.y][2 * tile.x..2 * tile.x + 2] }
