@@ -1,6 +1,6 @@
 // How the plotted lines look on a terminal, in full color, 256 colors, 16 and none.
 import ./grid { Tile }
-import ./player { Player }
+import ./player { Outing, Player }
 import ./readback { Look, Screen, depths }
 
 // Whether a cell has the same backdrop as the cliffs that nothing is drawn on.
@@ -18,4 +18,56 @@ test "the chosen line shows the nine rocks that it crosses, however it's called"
     is_rock = x is 2 | 3 | 11 | 19..=24
     for look in screen.at(Tile { x, y: 9 }) { expect looks_like_rock(look, screen) == is_rock }
   }
+}
+
+fn expect_plain_crossings(edit player: Player) {
+  for depth in depths {
+    screen = player.screen_in(depth)
+    woods = player.state.game.woods()
+    for tile in woods.tiles() {
+      for look in screen.at(tile).filter(look => look.has_dots()) {
+        expect looks_like_rock(look, screen) == woods.rocks.has(tile)
+        if woods.rocks.has(tile) and depth is not :no_color {
+          expect look.style.color != look.style.background
+        }
+      }
+    }
+  }
+}
+
+test "on every map, a line shows on rock, and only rock looks like rock under it" (outing: Outing) {
+  var player = Player.after(outing)
+  expect_plain_crossings(edit player)
+  _ = player.press("\t")
+  expect_plain_crossings(edit player)
+  player.state.act(:give_up)
+  expect_plain_crossings(edit player)
+}
+
+test "at dusk, the trail under a line doesn't pass for rock" {
+  var player = Player.on_seed_zero()
+  _ = player.play("hjhhhhhhh dddddd_" + "!".repeat(each(5..=9)))
+  expect_plain_crossings(edit player)
+}
+
+test "the gray line of an echo or a stray doesn't vanish on gray rock" {
+  var player = Player.on_seed_zero()
+  _ = player.play("aaaaaa_" + each("e", "e\t", "qg", "dddddddd_qg"))
+  expect_plain_crossings(edit player)
+}
+
+test "every cell of the chosen line stands out, even if it runs only over rock" {
+  var player = Player.on_seed_zero()
+  depth = each(depths)
+
+  // The antenna is turned away, so that it covers none of the line.
+  _ = player.play(each("aaaaaa_", "ljj dddddd_") + each("", "t", "e") + "dddddd")
+  shut = player.screen_in(depth)
+  _ = player.press("\t")
+  open = player.screen_in(depth)
+  line = player.state.game.woods()
+    .tiles()
+    .flat_map(tile => [0, 1].map(half => (open.at(tile)[half], shut.at(tile)[half])))
+    .filter(((chosen, _)) => chosen.has_dots())
+  expect line.size >= 2 and line.all(((chosen, plain)) => chosen.style != plain.style)
 }

@@ -3,7 +3,9 @@ import colors { ColorSupport }
 import extra/term_ui as ui
 import extra/tui
 import ./app { App }
+import ./grid { Side }
 import ./hunt { Hunt }
+import ./logbook { Call }
 import ./readback { Screen }
 import ./sketch
 import ./view
@@ -43,9 +45,30 @@ pub fn Player.new(picture: Str = valley, size: (Int, Int) = (80, 24)) -> Player 
   }
 }
 
-// A hunt in the forest that seed 0 deals at 80 by 24.
-pub fn Player.on_seed_zero() -> Player {
-  Player { state: App(0, view.extent_for(80, 24)), session: ui.Session.new((80, 24)) }
+// A hunt in the forest that this seed deals at 80 by 24.
+fn Player.on_seed(seed: app.Seed) -> Player {
+  Player { state: App(seed, view.extent_for(80, 24)), session: ui.Session.new((80, 24)) }
+}
+
+pub fn Player.on_seed_zero() -> Player { Player.on_seed(0) }
+
+// A hunt for a test to generate. It begins with searches, which bring on the dusk.
+pub data Outing { seed: u8, searches: Few, legs: List<Leg> } where 1 <= legs.size <= 5
+pub data Leg { side: Side, steps: Few, notches: i8, call: Call? }
+pub type Few = Int where 0 <= it <= 9
+
+// The hunt may be over by the outing's end.
+pub fn Player.after(outing: Outing) -> Player {
+  var player = Player.on_seed(outing.seed)
+  for _ in 0..outing.searches { player.state.act(:search) }
+  for leg in outing.legs {
+    player.state.act(:turn(leg.notches))
+    player.state.act(:plot)
+    player.state.call(leg.call)
+    for _ in 0..leg.steps { player.state.act(:walk(leg.side)) }
+  }
+
+  player
 }
 
 // Types the keys, and returns what's then on the screen.

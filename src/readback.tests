@@ -81,11 +81,11 @@ pub fn Screen.new(frame: Frame, depth: ColorSupport) -> Screen {
   var display = tui.Display.new(tui.Modes { palette: depth })
   var pane = tui.Pane.new(frame.columns, frame.rows, 0)
   _ = pane.push(display.draw(frame))
-  Screen {
-    rows: pane.frame(0).runs().map(
-      runs => runs.flat_map(run => run.text.char_list().map(glyph => look_of(glyph, run.style)))
-    ),
-  }
+  var rows = pane.frame(0).runs().map(
+    runs => runs.flat_map(run => run.text.char_list().map(glyph => look_of(glyph, run.style)))
+  )
+  for edit row in rows { row.grow_to(frame.columns, Look { glyph: ' ', style: Style {} }) }
+  Screen { rows }
 }
 
 // The two cells of a tile, on a map that starts in the screen's corner.
