@@ -23,6 +23,7 @@
 9. **Until the hunt is over, nothing tells me whether a call is right.**
 10. **A call never changes a reading, a verdict, the daylight or where a line runs.**
 11. **Showing "Find now" uses no daylight, and changes no final score.**
+12. **I can always see where a plotted line crosses rock.**
 
 ## Other rules that a player would notice
 - "Open ground" is a clearing. A clearing can still be in a cliff's shadow, and the clearings' lead
@@ -51,6 +52,9 @@
   While it's open, I can't walk, turn, plot or search, but help and leaving work.
 - The chosen bearing's line runs on a violet band, and a map that doesn't fit scrolls to its tile.
   The antenna is left off the map while the log is open.
+- Rock stays gray under any line, or with no color, in reverse video. The chosen line, in the log or
+  afterward, is underlined over rock, and with no color, all along. A gray line is paler over rock.
+  Once the light starts to fade, my trail doesn't show under a line or the antenna.
 - The chosen entry, its ground and why its call doesn't count all show down to 9 rows. Under 19, its
   dial may be cut off.
 - "Find now" is under the meter, or under the dial in the log, and shows with 20 rows or more. With

@@ -44,9 +44,9 @@ test "on every map, a line shows on rock, and only rock looks like rock under it
   expect_plain_crossings(edit player)
 }
 
-test "at dusk, the trail under a line doesn't pass for rock" {
+test "at dusk, the trail under a line or the antenna doesn't pass for rock" {
   var player = Player.on_seed_zero()
-  _ = player.play("hjhhhhhhh dddddd_" + "!".repeat(each(5..=9)))
+  _ = player.play("hjhhhhhhh dddddd" + each("_", "") + "!".repeat(each(5..=9)))
   expect_plain_crossings(edit player)
 }
 

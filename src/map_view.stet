@@ -68,8 +68,13 @@ fn dots_along(line: Line, sheet: Picture) -> List<Dot> {
   picture.ray(dot_at(line.from.center()), line.heading, past_any_edge)
 }
 
-fn plot(edit sheet: Picture, line: Line, ink: Rgb) {
-  for dot in dots_along(line, sheet) { sheet.put_dot(dot, ink) }
+// Gray would vanish on rock, so there a gray line takes the rock's own ink. Lines are drawn before
+// the marks, while only rock is solid.
+fn plot(edit sheet: Picture, dots: [Dot], ink: Rgb) {
+  ink_on_rock = if ink.is_gray() { Terrain.cliff.ink } else { ink }
+  for dot in dots {
+    sheet.put_dot(dot, if sheet.cell_under(dot)?.is_solid == true { ink_on_rock } else { ink })
+  }
 }
 
 // An echo is dashed. The gaps are fixed to the map, so that two echoes along one line don't fill
@@ -108,6 +113,14 @@ fn tracks(edit sheet: Picture, game: Hunt) {
   }
 }
 
+// With few colors, the trail at dusk is as gray as rock, and would pass for it under a line.
+fn clear_trail(edit sheet: Picture, dots: [Dot], ground: Picture) {
+  for dot in dots {
+    bare = ground.cell_under(dot) else continue
+    if edit sheet.cell_under(dot) is some(cell) { cell.paper = bare.paper }
+  }
+}
+
 // The bearing that's chosen in the log runs on a colored band, and its tag is on top of the others.
 pub fn during_hunt(game: Hunt, chosen: Size? = none) -> Picture {
   with_lines(game, game.lines(), chosen)
@@ -115,7 +128,8 @@ pub fn during_hunt(game: Hunt, chosen: Size? = none) -> Picture {
 
 // This doesn't read the bearings themselves, whose readings depend on where the beacon is.
 fn with_lines(game: Hunt, lines: [Line], chosen: Size?) -> Picture {
-  var sheet = land(game.woods(), _ => dusk(game))
+  ground = land(game.woods(), _ => dusk(game))
+  var sheet = ground
   tracks(edit sheet, game)
 
   // What's drawn later is on top, so an echo goes first, even if it's chosen.
@@ -123,17 +137,20 @@ fn with_lines(game: Hunt, lines: [Line], chosen: Size?) -> Picture {
     .filled_by(lines.size, index => index)
     .sorted_by(index => (lines[index].call != :echo, index == chosen))
   for index in order {
-    for dot in dots_as_called(lines[index], sheet) {
-      sheet.put_dot(dot, call_ink(lines[index].call))
-      if index == chosen { sheet.highlight(dot, palette.violet) }
-    }
+    dots = dots_as_called(lines[index], sheet)
+    if dusk(game) > 0 { clear_trail(edit sheet, dots, ground) }
+    plot(edit sheet, dots, call_ink(lines[index].call))
+  }
+
+  if chosen is some(index) {
+    for dot in dots_as_called(lines[index], sheet) { sheet.highlight(dot, band: palette.violet) }
   }
 
   // The antenna would cover the start of a line that's just been plotted, so the log leaves it out.
   if chosen is none {
-    for dot in picture.ray(dot_at(game.position.center()), game.heading, antenna_dots) {
-      sheet.put_dot(dot, palette.white)
-    }
+    dots = picture.ray(dot_at(game.position.center()), game.heading, antenna_dots)
+    if dusk(game) > 0 { clear_trail(edit sheet, dots, ground) }
+    plot(edit sheet, dots, palette.white)
   }
 
   for index in order.sorted_by(index => index == chosen) {
@@ -167,7 +184,8 @@ pub fn revealed(game: Hunt, truth: Debrief, selected: Size) -> Picture {
 
   tracks(edit sheet, game)
   for verdict in truth.verdicts {
-    plot(edit sheet, verdict.bearing.line(), verdict_ink(verdict.source).blend(palette.night, 30))
+    dots = dots_along(verdict.bearing.line(), sheet)
+    plot(edit sheet, dots, verdict_ink(verdict.source).blend(palette.night, 30))
   }
 
   if truth.verdicts.get(selected) is some(verdict) {
@@ -175,7 +193,9 @@ pub fn revealed(game: Hunt, truth: Debrief, selected: Size) -> Picture {
       join(edit sheet, truth.beacon.center(), face.middle())
     }
 
-    plot(edit sheet, verdict.bearing.line(), verdict_ink(verdict.source))
+    dots = dots_along(verdict.bearing.line(), sheet)
+    plot(edit sheet, dots, verdict_ink(verdict.source))
+    for dot in dots { sheet.highlight(dot) }
   }
 
   mark(edit sheet, game.position, "@ ", palette.white)
@@ -193,9 +213,9 @@ fn join(edit sheet: Picture, from: grid.Point, to: grid.Point) {
 }
 
 // A map that fits is centered. One that doesn't is scrolled to keep `focus` in view.
-pub fn show(sheet: Picture, focus: Tile, edit frame: Frame) {
+pub fn show(sheet: Picture, focus: Tile, edit frame: Frame, has_color: Bool) {
   left = offset(sheet.columns, frame.columns, 2 * focus.x + 1)
-  sheet.copy_to(edit frame, left, offset(sheet.rows, frame.rows, focus.y))
+  sheet.copy_to(edit frame, left, offset(sheet.rows, frame.rows, focus.y), has_color)
 }
 
 fn offset(size: Int, room: Int, focus: Int) -> Int {

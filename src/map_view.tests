@@ -103,7 +103,7 @@ fn after(actions: [hunt.Action]) -> Hunt {
 
 fn truth_of(game: Hunt) -> Debrief { game.debrief() else panic("the hunt is over") }
 
-test "the chosen line, and no other, runs on a band that shows without color too" {
+test "the chosen line, and no other, is highlighted, and runs on a band except over rock" {
   game = after([:turn(i8(each(0..72))), :plot, :turn(30), :plot, :walk(:south)])
   (other, sheet) = (during_hunt(game, chosen: 1), during_hunt(game, chosen: 0))
   expect readback.dots_of(sheet).map(dot => (dot.x, dot.y, dot.cell.ink))
@@ -114,10 +114,12 @@ test "the chosen line, and no other, runs on a band that shows without color too
     .filter(dot => dot.is_on_ray(middle_of(bearing.from), bearing.heading))
     .map(dot => dot.cell)
   for cell in readback.cells_of(sheet) {
-    expect (cell.paper == palette.violet.color()) == line.has(cell)
+    is_rock = game.woods().rocks.has(tile_of(cell))
+    expect (cell.paper == palette.violet.color()) == (line.has(cell) and not is_rock)
+    expect sheet.cell(cell.column, cell.row)?.is_highlighted == line.has(cell)
   }
 
-  expect line.size >= 8 and line.all(cell => sheet.cell(cell.column, cell.row)?.is_solid == true)
+  expect line.size >= 8
   expect glyphs_at(sheet, bearing.from) == ['0', '1']
 }
 
@@ -179,7 +181,11 @@ test "with the log open, the antenna doesn't cover a line that's just been plott
   var game = after([:turn(i8(each(0, 11, 54))), :plot])
   game.call(0, :echo)
   dots = readback.dots_of(during_hunt(game, chosen: 0))
-  expect not dots.is_empty() and dots.all(dot => dot.cell.ink == palette.ash.color())
+  expect not dots.is_empty()
+  for dot in dots {
+    ink = if game.woods().rocks.has(tile_of(dot.cell)) { Terrain.cliff.ink } else { palette.ash }
+    expect dot.cell.ink == ink.color()
+  }
 }
 
 test "an echo's tag covers another on its tile only while it's chosen" {

@@ -16,17 +16,30 @@ fn mix(from: u8, to: u8, share: Percent) -> u8 {
   u8((Int(from) * (100 - share) + Int(to) * share) / 100)
 }
 
+pub fn Rgb.is_gray(self) -> Bool {
+  max(@red, max(@green, @blue)) - min(@red, min(@green, @blue)) < 20
+}
+
 pub fn Rgb.color(self) -> tui.Color { :rgb(@red, @green, @blue) }
 
 // A solid cell is drawn in reverse video, so that it stands out on a terminal with no colors.
-pub data Cell { glyph: Char = ' ', ink: Rgb, paper: Rgb, is_solid: Bool = false }
+pub data Cell {
+  glyph: Char = ' ',
+  ink: Rgb,
+  paper: Rgb,
+  is_solid: Bool = false,
+  is_highlighted: Bool = false,
+}
 
-fn Cell.style(self) -> Style {
-  if @is_solid {
-    return Style { color: @paper.color(), background: @ink.color(), reverse: true }
+// A highlight is underlined wherever a band can't show it.
+fn Cell.style(self, has_color: Bool) -> Style {
+  (front, back) = if @is_solid { (@paper, @ink) } else { (@ink, @paper) }
+  Style {
+    color: front.color(),
+    background: back.color(),
+    reverse: @is_solid,
+    underline: @is_highlighted and (@is_solid or not has_color),
   }
-
-  Style { color: @ink.color(), background: @paper.color() }
 }
 
 pub type Picture { pub readonly columns: Size, pub readonly rows: Size, cells: List<Cell> }
@@ -65,23 +78,28 @@ pub fn Picture.tint(edit self, column: Int, row: Int, color: Rgb, share: Percent
 // Lines are drawn in braille, which divides a cell into 2 by 4 dots that are about square.
 pub data Dot { x: Int, y: Int }
 
+pub fn Picture.cell_under(self, dot: Dot) -> edit Cell? {
+  @cell(dot.x.floor_div(2), dot.y.floor_div(4))
+}
+
 const blank_braille = 0x2800
 const braille_bits = [[0x01, 0x08], [0x02, 0x10], [0x04, 0x20], [0x40, 0x80]]
 
 // Dots that share a cell are all kept, in the ink of the last.
 pub fn Picture.put_dot(edit self, dot: Dot, ink: Rgb) {
-  edit cell = @cell(dot.x.floor_div(2), dot.y.floor_div(4)) else return
+  edit cell = @cell_under(dot) else return
   before = if cell.glyph is '\u{2800}'..='⣿' { Int(cell.glyph) } else { blank_braille }
   code = before | braille_bits[dot.y.floor_mod(4)][dot.x.floor_mod(2)]
   cell.glyph = Char.of(u32(code)) else panic("every braille pattern is a character")
   cell.ink = ink
 }
 
-// Gives the cell that holds this dot a solid background, and leaves what's drawn there as it is.
-pub fn Picture.highlight(edit self, dot: Dot, paper: Rgb) {
-  edit cell = @cell(dot.x.floor_div(2), dot.y.floor_div(4)) else return
-  cell.paper = paper
-  cell.is_solid = true
+// Picks out the cell that holds this dot, and leaves what's drawn there as it is. A band doesn't
+// cover a solid cell.
+pub fn Picture.highlight(edit self, dot: Dot, band: Rgb? = none) {
+  edit cell = @cell_under(dot) else return
+  cell.is_highlighted = true
+  if not cell.is_solid and band is some(paper) { cell.paper = paper }
 }
 
 // The dots of an unbroken line that's about `length` dots long. It starts at the top left corner of
@@ -112,11 +130,11 @@ pub fn segment(from: Dot, to: Dot) -> List<Dot> {
 fn whole_dots(length: F64) -> Int { length.floor().to_int() else panic("a length is finite") }
 
 // Puts the top left corner at this cell of the frame, which may be outside it.
-pub fn Picture.copy_to(self, edit frame: Frame, left: Int, top: Int) {
+pub fn Picture.copy_to(self, edit frame: Frame, left: Int, top: Int, has_color: Bool) {
   for row in max(0, -top)..min(@rows, frame.rows - top) {
     for column in max(0, -left)..min(@columns, frame.columns - left) {
       cell = @cells[row * @columns + column]
-      frame.put(left + column, top + row, "{cell.glyph}", cell.style())
+      frame.put(left + column, top + row, "{cell.glyph}", cell.style(has_color))
     }
   }
 }

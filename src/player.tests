@@ -72,9 +72,11 @@ pub fn Player.after(outing: Outing) -> Player {
 }
 
 // Types the keys, and returns what's then on the screen.
-pub fn Player.frame_after(edit self, keys: Str) -> tui.Frame {
+pub fn Player.frame_after(edit self, keys: Str, has_color: Bool = true) -> tui.Frame {
   @session.send_keys(keys)
-  @session.render((edit provider) => with ui.View = edit provider { view.show(edit @state) })
+  @session.render((edit provider) => with ui.View = edit provider {
+    view.show(edit @state, has_color)
+  })
 }
 
 pub fn Player.press(edit self, keys: Str) -> Text { @frame_after(keys).text() }
@@ -84,4 +86,6 @@ pub fn Player.play(edit self, keys: Str) -> Text {
   @press(keys.replace(" ", "").replace("_", " ").replace("!", "\r"))
 }
 
-pub fn Player.screen_in(edit self, depth: ColorSupport) -> Screen { Screen(@frame_after(""), depth) }
+pub fn Player.screen_in(edit self, depth: ColorSupport) -> Screen {
+  Screen(@frame_after("", has_color: depth is not :no_color), depth)
+}

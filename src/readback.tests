@@ -11,7 +11,7 @@ pub data ScreenDot { x: F64, y: F64, cell: ScreenCell }
 
 pub fn cells_of(sheet: Picture) -> List<ScreenCell> {
   var frame = Frame.new((sheet.columns, sheet.rows)), cells = List<ScreenCell>()
-  sheet.copy_to(edit frame, 0, 0)
+  sheet.copy_to(edit frame, 0, 0, has_color: true)
   for row, runs in frame.runs() {
     var column = 0
     for run in runs {
@@ -66,7 +66,10 @@ pub data Look { glyph: Char, style: Style }
 
 fn look_of(glyph: Char, style: Style) -> Look {
   if not style.reverse or style.color is :usual { return Look { glyph, style } }
-  Look { glyph, style: Style { ..style, color: style.background, background: style.color, reverse: false } }
+  Look {
+    glyph,
+    style: Style { ..style, color: style.background, background: style.color, reverse: false },
+  }
 }
 
 pub fn Look.has_dots(self) -> Bool { Int(@glyph) / 256 == 0x28 }
@@ -81,10 +84,13 @@ pub fn Screen.new(frame: Frame, depth: ColorSupport) -> Screen {
   var display = tui.Display.new(tui.Modes { palette: depth })
   var pane = tui.Pane.new(frame.columns, frame.rows, 0)
   _ = pane.push(display.draw(frame))
-  var rows = pane.frame(0).runs().map(
-    runs => runs.flat_map(run => run.text.char_list().map(glyph => look_of(glyph, run.style)))
-  )
-  for edit row in rows { row.grow_to(frame.columns, Look { glyph: ' ', style: Style {} }) }
+  var rows = pane.frame(0)
+    .runs()
+    .map(runs => runs.flat_map(run => run.text.char_list().map(glyph => look_of(glyph, run.style))))
+  for edit row in rows {
+    row.grow_to(frame.columns, Look { glyph: ' ', style: Style {} })
+  }
+
   Screen { rows }
 }
 

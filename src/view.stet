@@ -47,18 +47,18 @@ const call_keys: List<(Key, Call?)> = [
 ]
 
 // This runs again after every key, so the state changes only inside `if ui.is_pressed(…)`.
-pub fn show(edit state: App) {
+pub fn show(edit state: App, has_color: Bool) {
   ui.with_size((columns, rows) => {
     if state.review is not none and ui.is_pressed(:char('n')) {
       state = state.next_forest(extent_for(columns, rows))
     }
 
     if edit state.review is some(review) {
-      review_screen(state.game, state.seed, edit review)
+      review_screen(state.game, state.seed, edit review, has_color)
     } else if state.chosen is some(chosen) {
-      log_screen(edit state, chosen)
+      log_screen(edit state, chosen, has_color)
     } else {
-      hunt_screen(edit state)
+      hunt_screen(edit state, has_color)
     }
   })
 
@@ -76,10 +76,11 @@ pub fn show(edit state: App) {
   }
 }
 
-fn hunt_screen(edit state: App) {
+fn hunt_screen(edit state: App, has_color: Bool) {
   game = state.game
   map_and_panel(
     game.position,
+    has_color,
     () => map_view.during_hunt(game),
     rows => panel.during_hunt(game, rows),
   )
@@ -104,10 +105,11 @@ fn hunt_screen(edit state: App) {
   if ui.is_pressed(:tab) { state.open_log() }
 }
 
-fn log_screen(edit state: App, chosen: Size) {
+fn log_screen(edit state: App, chosen: Size, has_color: Bool) {
   game = state.game
   map_and_panel(
     game.bearings[chosen].from,
+    has_color,
     () => map_view.during_hunt(game, chosen),
     rows => panel.log(game, chosen, rows),
   )
@@ -136,23 +138,29 @@ fn pressed_step() -> Int? {
   if ui.is_pressed(:down) or ui.is_pressed(:char('j')) { 1 } else { none }
 }
 
-fn review_screen(game: Hunt, seed: app.Seed, edit review: Review) {
+fn review_screen(game: Hunt, seed: app.Seed, edit review: Review, has_color: Bool) {
   if pressed_step() is some(by) { review.move_selection(by) }
 
   (truth, selected) = (review.truth, review.selected)
   map_and_panel(
     truth.beacon,
+    has_color,
     () => map_view.revealed(game, truth, selected),
     rows => panel.revealed(game, truth, selected, seed, rows),
   )
   footer(review.explanation(), [("↑↓", "choose a bearing"), ("n", "new forest")])
 }
 
-fn map_and_panel(focus: Tile, draw_map: fn() -> Picture, draw_panel: fn(Size) -> Picture) {
+fn map_and_panel(
+  focus: Tile,
+  has_color: Bool,
+  draw_map: fn() -> Picture,
+  draw_panel: fn(Size) -> Picture,
+) {
   ui.row(() => {
-    ui.canvas((edit frame) => map_view.show(draw_map(), focus, edit frame))
+    ui.canvas((edit frame) => map_view.show(draw_map(), focus, edit frame, has_color))
     ui.canvas(width: :fixed(panel.columns), (edit frame) => {
-      draw_panel(frame.rows).copy_to(edit frame, 0, 0)
+      draw_panel(frame.rows).copy_to(edit frame, 0, 0, has_color)
     })
   })
 }
