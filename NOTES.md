@@ -1,10 +1,7 @@
 # Notes
 
 ## Open questions about the spec
-- **Should "Find now" allow for the calls?** It's asked to be the score that a find would get, but
-  that moves by 25 with each right or wrong call, which would break rule 9. So it leaves the calls
-  out, and where one counts, a win can score up to 200 more or less than it showed. It could
-  instead take every call to be right, or show the range, and still keep rule 9.
+None.
 
 ## Rules that must always hold
 1. **The meter never lies.** All that I hear comes straight from the beacon or by one bounce off a
@@ -60,6 +57,8 @@
 - "Find now" is under the meter, or under the dial in the log, and shows with 20 rows or more. With
   19, it shows only in a log of one bearing. The log lists one entry fewer to make room for it, but
   never fewer than two.
+- The figure leaves the calls out. While at least one call counts, its row reads "Find 945 ± calls",
+  wherever it shows, and whatever the calls are.
 - A line that's called an echo goes under the other lines, even while it's chosen. Where bearings
   share a tile, the tag is the chosen one's, or else the newest that isn't called an echo, if any.
 - A call that's both pinned and a repeat is put down to the meter. A repeat names the first call
