@@ -4,9 +4,16 @@ import ./player { Player }
 // In seed 0, this ends beside the beacon.
 const walk = "hjhhhhhhjhhhjhhkhhkkkhhhhhhhk"
 
+// The words of the figure's row, with one blank between them.
+fn figure_row(screen: Str) -> Text? {
+  rest = try screen.cut_text("Find ").1
+  "Find " + rest.lines()[0].words().list().join(" ")
+}
+
 fn figure(screen: Str) -> Int? {
-  rest = try screen.cut_text("Find now").1
-  rest.lines()[0].trim().to_int() else panic("a number follows the label")
+  row = try figure_row(screen)
+  [number] = row.words().filter_map(word => word.to_int()) else panic("the row has one number")
+  number
 }
 
 fn expect_a_win(screen: Str, score: Int) {
@@ -99,4 +106,47 @@ test "with 24 rows, the whole legend still shows, and the log lists six entries"
   screen = player.play("_".repeat(12))
   expect [" 30s", " 60s", " 150s", " echoes"].all(note => screen.contains(note))
   expect player.play("\t").count("000° none") == 6
+}
+
+test "while a call counts, the figure says so wherever it shows, whichever the call is" {
+  var player = Player.on_seed_zero()
+  expect figure_row(player.play("dddDD_")) == "Find now 945"
+  expect figure_row(player.play(each("t", "e"))) == "Find 945 ± calls"
+  expect figure_row(player.play(each("", "\t"))) == "Find 945 ± calls"
+  player.session.resize((80, 20))
+  expect figure_row(player.play("")) == "Find 945 ± calls"
+  expect figure_row(player.play("u")) == "Find now 945"
+}
+
+test "the words stay up to the find, and a call with the meter pinned doesn't bring them" {
+  var player = Player.on_seed_zero()
+  (keys, row, score) = each(
+    ("dddDD_t" + walk, "Find 809 ± calls", 784),
+    ("dddDD_e" + walk, "Find 809 ± calls", 834),
+    (walk + "_t", "Find now 813", 813),
+  )
+  expect figure_row(player.play(keys)) == row
+  expect_a_win(player.play("!"), score)
+}
+
+type Stop {
+  steps: Int where 0 <= it < 16,
+  turns: Int where 0 <= it < 6,
+  call: Int where 0 <= it < 3,
+}
+
+type Stops = List<Stop> where it.size <= 4
+
+test "a find scores just the figure, unless the screen warned of calls that count" (stops: Stops) {
+  var player = Player.on_seed_zero(), keys = "", rest = walk[..]
+  for stop in stops {
+    stretch = rest.first_bytes(stop.steps)
+    keys += stretch + "d".repeat(stop.turns) + "_" + ["t", "e", "u"][stop.call]
+    rest = rest[stretch.size..]
+  }
+
+  before = player.play(keys + rest)
+  (after, is_warned) = (player.play("!"), before.contains("± calls"))
+  expect is_warned == not after.contains("0 of 0 right")
+  if not is_warned { expect_a_win(after, figure(before) else panic("it shows")) }
 }

@@ -233,6 +233,13 @@ pub fn Hunt.score_if_found(self) -> Int {
   scoring.for_a_win(max(@seconds_left - effort.searching, 0), @course.daylight, marks: []).total()
 }
 
+// Whether a find could score other than `score_if_found`. It doesn't depend on which call was made.
+pub fn Hunt.has_call_that_counts(self) -> Bool {
+  claim result == @bearings.any(bearing => bearing.call is not none and bearing.readings.now != 100)
+
+  logbook.standings(@bearings).any(standing => standing is :counts)
+}
+
 // What a bearing was a bearing on. It has no source if it was a stray, which pointed at no signal.
 pub data Verdict { bearing: Bearing, source: Source? }
 

@@ -50,9 +50,10 @@ pub fn during_hunt(game: Hunt, rows: Size) -> Picture {
   sheet
 }
 
-// The panel gives away nothing about the beacon except the meter's readings.
+// The panel gives away nothing about the beacon except the meter's readings, now and in the log.
 pub proof fn panel_hides_the_beacon(game: Hunt, other: Hunt, rows: Size) {
   require game.differs_only_in_beacon(other), game.readings() == other.readings()
+  require game.bearings == other.bearings
   claim if during_hunt(game, rows) returns first and during_hunt(other, rows) returns second {
     identical(first, second)
   }
@@ -65,7 +66,8 @@ fn daylight(edit sheet: Picture, game: Hunt) {
 }
 
 fn find_now(edit sheet: Picture, row: Int, game: Hunt) {
-  entry(edit sheet, row, "Find now", "{game.score_if_found()}", palette.amber)
+  (label, note) = if game.has_call_that_counts() { ("Find", " ± calls") } else { ("Find now", "") }
+  entry(edit sheet, row, label, "{game.score_if_found()}{note}", palette.amber)
 }
 
 // The list of bearings, scrolled to the chosen one, then that one's ground and dial, and last the

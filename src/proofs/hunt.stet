@@ -93,11 +93,10 @@ pub fn a_find_scores_what_was_shown(take game: Hunt) -> Bool {
   claim result
 
   shown = game.score_if_found()
-  has_a_call_that_counts = logbook.standings(game.bearings).any(standing => standing is :counts)
+  is_warned = game.has_call_that_counts()
   game.act(:search)
   if game.status is not :found { return true }
 
   truth = game.debrief() else return false
-  truth.score.total() == shown + truth.score.calls
-    and (has_a_call_that_counts or truth.score.calls == 0)
+  truth.score.total() == shown + truth.score.calls and (is_warned or truth.score.calls == 0)
 }
