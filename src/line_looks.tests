@@ -1,4 +1,5 @@
 // How the plotted lines look on a terminal, in full color, 256 colors, 16 and none.
+import colors
 import ./grid { Tile }
 import ./player { Outing, Player }
 import ./readback { Look, Screen, depths }
@@ -70,4 +71,28 @@ test "every cell of the chosen line stands out, even if it runs only over rock" 
     .flat_map(tile => [0, 1].map(half => (open.at(tile)[half], shut.at(tile)[half])))
     .filter(((chosen, _)) => chosen.has_dots())
   expect line.size >= 2 and line.all(((chosen, plain)) => chosen.style != plain.style)
+}
+
+fn dotted_cells(edit player: Player, depth: colors.ColorSupport) -> List<Look> {
+  screen = player.screen_in(depth)
+  player.state.game.woods()
+    .tiles()
+    .flat_map(tile => screen.at(tile))
+    .filter(look => look.has_dots())
+}
+
+fn expect_a_look_for_each_call(edit player: Player, depth: colors.ColorSupport) {
+  var seen = List<List<Look>>()
+  for key in ["u", "t", "e"] {
+    _ = player.press(key)
+    seen.push_unique(dotted_cells(edit player, depth))
+  }
+
+  expect seen.size == 3
+}
+
+test "with no color, a line that's called true differs from an uncalled one and from an echo" {
+  var player = Player.on_seed_zero()
+  _ = player.play("dddDD_")
+  expect_a_look_for_each_call(edit player, :no_color)
 }
