@@ -96,3 +96,10 @@ test "with no color, a line that's called true differs from an uncalled one and 
   _ = player.play("dddDD_")
   expect_a_look_for_each_call(edit player, :no_color)
 }
+
+test "with any colors, each call has its own look at every heading, chosen or not" {
+  var player = Player.on_seed_zero()
+  player.state.act(:turn(i8(each(0..72))))
+  _ = player.play("_" + each("", "\t"))
+  for depth in depths { expect_a_look_for_each_call(edit player, depth) }
+}

@@ -46,7 +46,7 @@ pub fn Player.new(picture: Str = valley, size: (Int, Int) = (80, 24)) -> Player 
 }
 
 // A hunt in the forest that this seed deals at 80 by 24.
-fn Player.on_seed(seed: app.Seed) -> Player {
+pub fn Player.on_seed(seed: app.Seed) -> Player {
   Player { state: App(seed, view.extent_for(80, 24)), session: ui.Session.new((80, 24)) }
 }
 

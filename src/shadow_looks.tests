@@ -1,6 +1,7 @@
 // How shadow looks on the revealed map, in full color, 256 colors, 16 and none.
+import ./forest { Cover }
 import ./grid { Tile }
-import ./player { Player }
+import ./player { Outing, Player }
 import ./readback { Look, Screen, depths }
 
 // The cells that come before the legend's words.
@@ -21,5 +22,70 @@ test "each ground has the legend's look in shadow, and not in sight of the beaco
 
   for (x, y) in [(1, 1), (10, 7), (7, 4)] {
     expect not screen.at(Tile { x, y }).any(look => samples.has(look))
+  }
+}
+
+data Patch { look: Look, cover: Cover, is_in_shadow: Bool }
+
+// Each way that the ground looks on the revealed map, even under a line, the trail or a search. A
+// tag, the player or the beacon hides it altogether.
+fn patches(player: Player, screen: Screen) -> List<Patch> {
+  (game, truth) = (player.state.game, player.state.review?.truth else panic("the hunt is over"))
+  hidden = game.bearings.map(bearing => bearing.from) + [game.position, truth.beacon]
+  var found = List<Patch>()
+  for tile in game.woods().tiles() {
+    if not game.woods().is_walkable(tile) or hidden.has(tile) { continue }
+    for look in screen.at(tile) {
+      found.push_unique(Patch {
+        look,
+        cover: game.woods().cover(tile),
+        is_in_shadow: truth.shadow.has(tile),
+      })
+    }
+  }
+
+  found
+}
+
+test "ground in shadow never looks like ground in sight, whatever is drawn on it" (outing: Outing) {
+  var player = Player.after(outing)
+  player.state.act(:give_up)
+  for depth in depths {
+    screen = player.screen_in(depth)
+    all = patches(player, screen)
+    in_sight = all.filter(patch => not patch.is_in_shadow).map(patch => patch.look)
+    for patch in all.filter(patch => patch.is_in_shadow) {
+      expect not in_sight.has(patch.look)
+      if depth is not :no_color {
+        expect in_sight.all(look => look.backdrop() != patch.look.backdrop())
+      }
+    }
+  }
+}
+
+test "in color, no two grounds have the same colors in shadow" (seed: u8) {
+  var player = Player.on_seed(seed)
+  player.state.act(:give_up)
+  for depth in depths.filter(depth => depth is not :no_color) {
+    screen = player.screen_in(depth)
+    shaded = patches(player, screen).filter(patch => patch.is_in_shadow)
+    for patch in shaded {
+      expect patch.look.style.color != patch.look.style.background
+      expect shaded.all(other => other.cover == patch.cover or other.look.style != patch.look.style)
+    }
+  }
+}
+
+test "no shadow shows until the hunt is over" (outing: Outing) {
+  var player = Player.after(outing)
+  if player.state.review is not none { return }
+  depth = each(depths)
+  shut = player.screen_in(depth)
+  player.state.open_log()
+  open = player.screen_in(depth)
+  player.state.act(:give_up)
+  samples = samples_of_shadow(player.screen_in(depth))
+  for tile in player.state.game.woods().tiles() {
+    expect not (shut.at(tile) + open.at(tile)).any(look => samples.has(look))
   }
 }
