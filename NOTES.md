@@ -17,10 +17,11 @@ None.
 7. **The beacon stays hidden until the hunt is over,** and I win just when I search where it is.
 8. **The log shows what the meter really showed when I plotted,** and only my call on an entry can
    ever change.
-9. **Until the hunt is over, nothing tells me whether a call is right.**
+9. **Until the hunt is over, nothing tells me whether a call is right, or where the shadows are.**
 10. **A call never changes a reading, a verdict, the daylight or where a line runs.**
 11. **Showing "Find now" uses no daylight, and changes no final score.**
 12. **I can always see where a plotted line crosses rock.**
+13. **On the revealed map, ground in shadow never looks like ground that's in sight of the beacon.**
 
 ## Other rules that a player would notice
 - "Open ground" is a clearing. A clearing can still be in a cliff's shadow, and the clearings' lead
@@ -43,6 +44,9 @@ None.
   tile is true.
 - A badly aimed line is a stray, and no cliff is blamed for it. A line on the beacon's signal is
   true even if it misses by 20°.
+- Ground in shadow is hatched (░), in a different blue for each ground, and the legend shows all
+  three. With no color it's dim as well, which shows where a line or a search covers the hatching.
+  Rock is never shaded.
 - The revealed map stays on the beacon, whichever bearing is chosen.
 - Lines can't be erased. Their tags on the map show the last two digits of their numbers.
 - The log opens only once there's a bearing, with the newest chosen, and the choice wraps round.

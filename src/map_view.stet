@@ -29,20 +29,35 @@ fn terrain_at(woods: Forest, tile: Tile) -> Terrain {
   if woods.rocks.has(tile) { :cliff } else { terrain_under(woods.cover(tile)) }
 }
 
-// `gloom` says how far to fade a tile toward night.
-fn land(woods: Forest, gloom: fn(Tile) -> Percent) -> Picture {
+// `gloom` says how far to fade it toward night.
+fn land(woods: Forest, gloom: Percent) -> Picture {
   var sheet = Picture(2 * woods.width, woods.height, palette.night)
   for tile in woods.tiles() {
     terrain = terrain_at(woods, tile)
     look = terrain.looks[Int(splitmix.mix(u64(woods.number_of(tile))) % 4)]
-    (ink, paper) = (
-      terrain.ink.blend(palette.night, gloom(tile)),
-      terrain.paper.blend(palette.night, gloom(tile)),
-    )
+    ink = terrain.ink.blend(palette.night, gloom)
+    paper = terrain.paper.blend(palette.night, gloom)
     sheet.write(2 * tile.x, tile.y, look, ink, paper, is_solid: terrain is :cliff)
   }
 
   sheet
+}
+
+// Ground in radio shadow is hatched and blue, as no other ground is. Each paper stays blue with 256
+// colors, even on the trail. With 16 they're all one blue, so the inks have different hues.
+table shadow_look(cover: Cover) -> (Str, Rgb, Rgb) {
+  :clearing => ("░░", Rgb(50, 110, 150), Rgb(10, 50, 116))
+  :trees    => ("♣░", Rgb(70, 90, 220), Rgb(20, 32, 118))
+  :thicket  => ("♠░", Rgb(95, 50, 135), Rgb(22, 0, 96))
+}
+
+// Draws the two cells of a tile in shadow, on the map or in its legend.
+pub fn shade(edit sheet: Picture, column: Int, row: Int, cover: Cover) {
+  (look, ink, paper) = shadow_look(cover)
+  sheet.write(column, row, look, ink, paper)
+  for half in 0..2 {
+    if edit sheet.cell(column + half, row) is some(cell) { cell.is_shaded = true }
+  }
 }
 
 // The light fades over the second half of the hunt, in steps, since each one redraws every cell.
@@ -128,7 +143,7 @@ pub fn during_hunt(game: Hunt, chosen: Size? = none) -> Picture {
 
 // This doesn't read the bearings themselves, whose readings depend on where the beacon is.
 fn with_lines(game: Hunt, lines: [Line], chosen: Size?) -> Picture {
-  ground = land(game.woods(), _ => dusk(game))
+  ground = land(game.woods(), dusk(game))
   var sheet = ground
   tracks(edit sheet, game)
 
@@ -175,12 +190,14 @@ pub table verdict_ink(source: radio.Source?) -> Rgb {
   none           => palette.muted
 }
 
-// Shows the beacon, darkens the ground that it couldn't reach, and colors each line by its verdict.
+// Shows the beacon, shades the ground that it couldn't reach, and colors each line by its verdict.
 // The selected bearing is the brightest, and if it's an echo, it's traced back to the beacon.
 pub fn revealed(game: Hunt, truth: Debrief, selected: Size) -> Picture {
-  var sheet = land(game.woods(), tile => {
-    if truth.shadow.has(tile) and game.woods().is_walkable(tile) { 60 } else { 0 }
-  })
+  woods = game.woods()
+  var sheet = land(woods, gloom: 0)
+  for tile in truth.shadow {
+    if woods.is_walkable(tile) { shade(edit sheet, 2 * tile.x, tile.y, woods.cover(tile)) }
+  }
 
   tracks(edit sheet, game)
   for verdict in truth.verdicts {

@@ -287,7 +287,7 @@ fn brightness(color: tui.Color) -> Int {
   Int(red) + Int(green) + Int(blue)
 }
 
-test "the revealed map darkens just the ground that the cliffs hide from the beacon" {
+test "the revealed map hatches just the ground that the cliffs hide from the beacon" {
   game = after([:give_up])
   (woods, beacon) = (game.woods(), sketch.find(valley, 'B'))
   (by_day, shaded) = (
@@ -299,9 +299,9 @@ test "the revealed map darkens just the ground that the cliffs hide from the bea
     tile = tile_of(cell)
     if tile == beacon or tile == game.position { continue }
     if woods.is_walkable(tile) and not woods.is_clear(beacon.center(), tile.center()) {
-      expect brightness(cell.paper) < brightness(by_day[index].paper)
+      expect cell.paper != by_day[index].paper and shaded[index / 2 * 2 + 1].glyph == '░'
     } else {
-      expect cell.paper == by_day[index].paper
+      expect cell.paper == by_day[index].paper and cell.glyph != '░'
     }
   }
 }

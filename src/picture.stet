@@ -29,15 +29,17 @@ pub data Cell {
   paper: Rgb,
   is_solid: Bool = false,
   is_highlighted: Bool = false,
+  is_shaded: Bool = false,
 }
 
-// A highlight is underlined wherever a band can't show it.
+// A highlight is underlined wherever a band can't show it, and with no color, shade is dim.
 fn Cell.style(self, has_color: Bool) -> Style {
   (front, back) = if @is_solid { (@paper, @ink) } else { (@ink, @paper) }
   Style {
     color: front.color(),
     background: back.color(),
     reverse: @is_solid,
+    dim: @is_shaded and not has_color,
     underline: @is_highlighted and (@is_solid or not has_color),
   }
 }
@@ -65,7 +67,13 @@ pub fn Picture.write(
 ) {
   for offset, glyph in text.char_list() {
     edit cell = @cell(column + offset, row) else continue
-    cell = Cell { glyph, ink, paper: paper else cell.paper, is_solid }
+    cell = Cell {
+      glyph,
+      ink,
+      paper: paper else cell.paper,
+      is_solid,
+      is_shaded: cell.is_shaded and paper is none,
+    }
   }
 }
 
