@@ -63,6 +63,8 @@ None.
   never fewer than two.
 - The figure leaves the calls out. While at least one call counts, its row reads "Find 945 ± calls",
   wherever it shows, and whatever the calls are.
+- With no color, a line that's called true is bold and thicker, within the same cells, and an echo
+  is dim, except over rock. Both show even where the antenna lies on the line.
 - A line that's called an echo goes under the other lines, even while it's chosen. Where bearings
   share a tile, the tag is the chosen one's, or else the newest that isn't called an echo, if any.
 - A call that's both pinned and a repeat is put down to the meter. A repeat names the first call

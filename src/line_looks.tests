@@ -103,3 +103,22 @@ test "with any colors, each call has its own look at every heading, chosen or no
   _ = player.play("_" + each("", "\t"))
   for depth in depths { expect_a_look_for_each_call(edit player, depth) }
 }
+
+test "with no color, a true line is thicker, but keeps every dot and enters no other cell" {
+  var player = Player.on_seed_zero()
+  player.state.act(:turn(i8(each(0..72))))
+  _ = player.play("_\t")
+  thin = player.screen_in(:no_color)
+  _ = player.press("t")
+  thick = player.screen_in(:no_color)
+  for tile in player.state.game.woods().tiles() {
+    for half, look in thin.at(tile) {
+      (before, after) = (Int(look.glyph), Int(thick.at(tile)[half].glyph))
+      expect if look.has_dots() {
+        after > before and (after & before) == before
+      } else {
+        after == before
+      }
+    }
+  }
+}

@@ -8,7 +8,7 @@ import ./hunt { Debrief, Hunt }
 import ./logbook { Call, Line }
 import ./palette
 import ./radio
-import ./picture { Dot, Percent, Picture, Rgb }
+import ./picture { Dot, Percent, Picture, Rgb, Weight }
 
 // A tile shows one of its terrain's `looks`, and a legend shows the first. The greens are strong
 // enough not to turn gray on a terminal that has only 256 colors.
@@ -85,10 +85,11 @@ fn dots_along(line: Line, sheet: Picture) -> List<Dot> {
 
 // Gray would vanish on rock, so there a gray line takes the rock's own ink. Lines are drawn before
 // the marks, while only rock is solid.
-fn plot(edit sheet: Picture, dots: [Dot], ink: Rgb) {
+fn plot(edit sheet: Picture, dots: [Dot], ink: Rgb, weight: Weight? = none) {
   ink_on_rock = if ink.is_gray() { Terrain.cliff.ink } else { ink }
   for dot in dots {
-    sheet.put_dot(dot, if sheet.cell_under(dot)?.is_solid == true { ink_on_rock } else { ink })
+    is_on_rock = sheet.cell_under(dot)?.is_solid == true
+    sheet.put_dot(dot, if is_on_rock { ink_on_rock } else { ink }, weight)
   }
 }
 
@@ -106,6 +107,12 @@ pub table call_ink(call: Call?) -> Rgb {
   some(:direct) => palette.sky
   some(:echo)   => palette.ash
   none          => palette.amber
+}
+
+table call_weight(call: Call?) -> Weight {
+  some(:direct) => :heavy
+  some(:echo)   => :faint
+  none          => :plain
 }
 
 const antenna_dots = 12
@@ -154,7 +161,7 @@ fn with_lines(game: Hunt, lines: [Line], chosen: Size?) -> Picture {
   for index in order {
     dots = dots_as_called(lines[index], sheet)
     if dusk(game) > 0 { clear_trail(edit sheet, dots, ground) }
-    plot(edit sheet, dots, call_ink(lines[index].call))
+    plot(edit sheet, dots, call_ink(lines[index].call), call_weight(lines[index].call))
   }
 
   if chosen is some(index) {

@@ -22,24 +22,28 @@ pub fn Rgb.is_gray(self) -> Bool {
 
 pub fn Rgb.color(self) -> tui.Color { :rgb(@red, @green, @blue) }
 
-// A solid cell is drawn in reverse video, so that it stands out on a terminal with no colors.
+// How a line's dots look on a terminal with no colors.
+pub type Weight = faint | plain | heavy
+
+// The last four fields keep cells apart on a terminal with no colors.
 pub data Cell {
   glyph: Char = ' ',
   ink: Rgb,
   paper: Rgb,
-  is_solid: Bool = false,
-  is_highlighted: Bool = false,
-  is_shaded: Bool = false,
+  is_solid: Bool = false,        // in reverse video
+  is_highlighted: Bool = false,  // underlined, even in color if it's solid and so has no band
+  is_shaded: Bool = false,       // dim
+  weight: Weight = :plain,
 }
 
-// A highlight is underlined wherever a band can't show it, and with no color, shade is dim.
 fn Cell.style(self, has_color: Bool) -> Style {
   (front, back) = if @is_solid { (@paper, @ink) } else { (@ink, @paper) }
   Style {
     color: front.color(),
     background: back.color(),
     reverse: @is_solid,
-    dim: @is_shaded and not has_color,
+    bold: not has_color and @weight is :heavy,
+    dim: not has_color and not @is_solid and (@is_shaded or @weight is :faint),
     underline: @is_highlighted and (@is_solid or not has_color),
   }
 }
@@ -93,13 +97,27 @@ pub fn Picture.cell_under(self, dot: Dot) -> edit Cell? {
 const blank_braille = 0x2800
 const braille_bits = [[0x01, 0x08], [0x02, 0x10], [0x04, 0x20], [0x40, 0x80]]
 
-// Dots that share a cell are all kept, in the ink of the last.
-pub fn Picture.put_dot(edit self, dot: Dot, ink: Rgb) {
+fn dots_in(glyph: Char) -> Int {
+  if glyph is '\u{2800}'..='⣿' { Int(glyph) - blank_braille } else { 0 }
+}
+
+fn braille(bits: Int) -> Char {
+  Char.of(u32(blank_braille + bits)) else panic("every braille pattern is a character")
+}
+
+// Dots that share a cell are all kept, in the ink of the last. Without `weight`, the cell keeps
+// the one that it has.
+pub fn Picture.put_dot(edit self, dot: Dot, ink: Rgb, weight: Weight? = none) {
   edit cell = @cell_under(dot) else return
-  before = if cell.glyph is '\u{2800}'..='⣿' { Int(cell.glyph) } else { blank_braille }
-  code = before | braille_bits[dot.y.floor_mod(4)][dot.x.floor_mod(2)]
-  cell.glyph = Char.of(u32(code)) else panic("every braille pattern is a character")
+  cell.glyph = braille(dots_in(cell.glyph) | braille_bits[dot.y.floor_mod(4)][dot.x.floor_mod(2)])
   cell.ink = ink
+  cell.weight = weight else cell.weight
+}
+
+// Many terminals have no bold braille, so each dot is made to fill its half of the cell.
+fn thickened(glyph: Char) -> Char {
+  halves = [dots_in('⠛'), dots_in('⣤')]
+  braille(halves.filter(half => (half & dots_in(glyph)) != 0).sum())
 }
 
 // Picks out the cell that holds this dot, and leaves what's drawn there as it is. A band doesn't
@@ -142,7 +160,13 @@ pub fn Picture.copy_to(self, edit frame: Frame, left: Int, top: Int, has_color: 
   for row in max(0, -top)..min(@rows, frame.rows - top) {
     for column in max(0, -left)..min(@columns, frame.columns - left) {
       cell = @cells[row * @columns + column]
-      frame.put(left + column, top + row, "{cell.glyph}", cell.style(has_color))
+      glyph = if cell.weight is :heavy and not has_color {
+        thickened(cell.glyph)
+      } else {
+        cell.glyph
+      }
+
+      frame.put(left + column, top + row, "{glyph}", cell.style(has_color))
     }
   }
 }
