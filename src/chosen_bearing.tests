@@ -1,0 +1,33 @@
+// How the revealed map picks out the bearing that's chosen.
+import ./grid { Tile }
+import ./player { Player, down, up }
+import ./readback { Screen, depths }
+
+fn text_at(screen: Screen, tile: Tile) -> Text {
+  screen.at(tile).map(look => "{look.glyph}").join("")
+}
+
+test "a shared tile has the chosen bearing's tag" {
+  var player = Player.on_seed_zero()
+  for (keys, tag) in [("dddDD_" + "d".repeat(12) + "_qg", "01"), (down, "02"), (up, "01")] {
+    _ = player.play(keys)
+    expect text_at(player.screen_in(:true_color), Tile { x: 26, y: 9 }) == tag
+  }
+}
+
+test "of four echoing cliffs, only the chosen echo's stands out" {
+  var player = Player.on_seed_zero()
+  depth = each(depths)
+  _ = player.play("_" + "dd_".repeat(9) + "qg")
+  for (notice, marks) in [
+    ("Bearing 2 was an echo", "»« )) )) ))"),
+    ("Bearing 3 was an echo", ")) »« )) ))"),
+    ("Bearing 4 was a stray", ")) )) )) ))"),
+  ] {
+    expect player.press("").contains(notice)
+    screen = player.screen_in(depth)
+    cliffs = [(28, 6), (28, 8), (25, 14), (29, 14)]
+    expect cliffs.map(((x, y)) => text_at(screen, Tile { x, y })).join(" ") == marks
+    _ = player.press(down)
+  }
+}
