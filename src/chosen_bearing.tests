@@ -1,6 +1,6 @@
 // How the revealed map picks out the bearing that's chosen.
 import ./grid { Tile }
-import ./player { Player, down, up }
+import ./player { Outing, Player, down, up }
 import ./readback { Screen, depths }
 
 fn text_at(screen: Screen, tile: Tile) -> Text {
@@ -29,5 +29,37 @@ test "of four echoing cliffs, only the chosen echo's stands out" {
     cliffs = [(28, 6), (28, 8), (25, 14), (29, 14)]
     expect cliffs.map(((x, y)) => text_at(screen, Tile { x, y })).join(" ") == marks
     _ = player.press(down)
+  }
+}
+
+test "whichever bearing is chosen, its tag shows, and no cliff stands out but its own" (
+  outing: Outing,
+) {
+  var player = Player.after(outing)
+
+  // A fan of bearings from one tile, so that tags and cliffs are shared.
+  for _ in 0..8 {
+    player.state.act(:turn(4))
+    player.state.act(:plot)
+  }
+
+  player.state.act(:give_up)
+  for _ in 0..player.state.game.bearings.size {
+    _ = player.press(down)
+    review = player.state.review else panic("the hunt is over")
+    chosen = review.truth.verdicts[review.selected]
+    screen = player.screen_in(:no_color)
+    tag = if chosen.bearing.from == review.truth.beacon {
+      "◆◆"
+    } else {
+      (review.selected + 1).zero_pad(2)
+    }
+
+    expect text_at(screen, chosen.bearing.from) == tag
+    for verdict in review.truth.verdicts {
+      some(:echo(face)) = verdict.source else continue
+      is_its_own = chosen.source is some(:echo(own)) and own.rock == face.rock
+      expect text_at(screen, face.rock) == if is_its_own { "»«" } else { "))" }
+    }
   }
 }
