@@ -67,6 +67,9 @@ None.
   is dim, except over rock. Both show even where the antenna lies on the line.
 - A line that's called an echo goes under the other lines, even while it's chosen. Where bearings
   share a tile, the tag is the chosen one's, or else the newest that isn't called an echo, if any.
+  On the revealed map, it's the chosen one's, or else the newest.
+- The chosen echo's cliff is marked »« in amber, and the other echoing cliffs )) in red. While a
+  true bearing or a stray is chosen, none is amber.
 - A call that's both pinned and a repeat is put down to the meter. A repeat names the first call
   that it repeats.
 - After any hunt, the list shows each call as right, wrong or not counted, and how many of those

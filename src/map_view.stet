@@ -198,7 +198,8 @@ pub table verdict_ink(source: radio.Source?) -> Rgb {
 }
 
 // Shows the beacon, shades the ground that it couldn't reach, and colors each line by its verdict.
-// The selected bearing is the brightest, and if it's an echo, it's traced back to the beacon.
+// The selected bearing is the brightest, and its tag is on top. If it's an echo, its cliff has a
+// mark of its own, and it's traced back to the beacon.
 pub fn revealed(game: Hunt, truth: Debrief, selected: Size) -> Picture {
   woods = game.woods()
   var sheet = land(woods, gloom: 0)
@@ -226,6 +227,11 @@ pub fn revealed(game: Hunt, truth: Debrief, selected: Size) -> Picture {
   for index, verdict in truth.verdicts {
     mark(edit sheet, verdict.bearing.from, number_tag(index), verdict_ink(verdict.source))
     if verdict.source is some(:echo(face)) { mark(edit sheet, face.rock, "))", palette.red) }
+  }
+
+  if truth.verdicts.get(selected) is some(verdict) {
+    mark(edit sheet, verdict.bearing.from, number_tag(selected), verdict_ink(verdict.source))
+    if verdict.source is some(:echo(face)) { mark(edit sheet, face.rock, "»«", palette.amber) }
   }
 
   mark(edit sheet, truth.beacon, "◆◆", palette.pink)

@@ -260,9 +260,10 @@ test "an echo's line and tag are red, a stray's gray and a true one's green, and
     expect line.size >= 10 and line.all(dot => dot.cell.ink == ink.color())
   }
 
-  // The last two share a tile, which shows the later one.
+  // The last two share a tile, which shows the later one unless the earlier is chosen.
   cells = readback.cells_of(sheet)
-  for (index, glyph, color) in [(0, '1', palette.red), (2, '3', palette.green)] {
+  shared = if selected == 1 { (1, '2', palette.muted) } else { (2, '3', palette.green) }
+  for (index, glyph, color) in [(0, '1', palette.red), shared] {
     expect cells.any(
       cell => tile_of(cell) == game.bearings[index].from
         and cell.glyph == glyph
@@ -276,9 +277,10 @@ test "the beacon and the echoing cliff are marked, and only a chosen echo is tra
   truth = truth_of(game)
   sheet = revealed(game, truth, selected)
   some(:echo(face)) = truth.verdicts[0].source else panic("the first is an echo")
-  marked = readback.cells_of(sheet).filter(cell => cell.glyph is '◆' | ')')
+  marked = readback.cells_of(sheet).filter(cell => cell.glyph is '◆' | ')' | '»' | '«')
+  (left, right) = if selected == 0 { ('»', '«') } else { (')', ')') }
   expect marked.map(cell => (tile_of(cell), cell.glyph))
-    == [(face.rock, ')'), (face.rock, ')'), (truth.beacon, '◆'), (truth.beacon, '◆')]
+    == [(face.rock, left), (face.rock, right), (truth.beacon, '◆'), (truth.beacon, '◆')]
   expect readback.dots_of(sheet).any(dot => dot.cell.ink == palette.pink.color()) == (selected == 0)
 }
 

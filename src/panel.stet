@@ -165,7 +165,8 @@ pub fn revealed(game: Hunt, truth: Debrief, selected: Size, seed: Int, rows: Siz
 
   if not is_cramped {
     sheet.write(1, row, "◆◆ the beacon", palette.pink)
-    sheet.write(1, row + 1, ")) echoing cliff", palette.red)
+    sheet.write(1, row + 1, "»«", palette.amber)
+    sheet.write(4, row + 1, ")) echoing cliff", palette.red)
     for index, cover in Cover.all { map_view.shade(edit sheet, 1 + 2 * index, row + 2, cover) }
     sheet.write(8, row + 2, "radio shadow", palette.muted)
     if not truth.verdicts.is_empty() {

@@ -67,7 +67,7 @@ test "finding the beacon reveals it, and which bearings were echoes" {
 
   // The map is centered, 6 columns in and 3 rows down.
   expect screen.lines()[3 + 4].char_list()[6 + 2 * 19] == '◆'
-  expect screen.lines()[3].contains("))")
+  expect screen.lines()[3].contains("»«")
 
   expect player.press(down).contains("Bearing 2 was a stray")
   expect player.press(up + up).contains("Bearing 3 was true")
