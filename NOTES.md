@@ -75,5 +75,8 @@ None.
 - After any hunt, the list shows each call as right, wrong or not counted, and how many of those
   that count were right. A win shows its parts: the find, the daylight and the calls. If the window
   is too short for the chosen entry as well, the legend is left out and the parts share a row.
+- The help flows to the window's width, up to 80 columns, and shows whole at 80 by 24. Where it
+  doesn't fit, Up, Down, `k` and `j` scroll it by a row, and Page Up and Page Down by a page. Down
+  to 40 by 9, its last row always says how to go on, and how to scroll if any is out of sight.
 - Nothing is saved.
 - Seeds run from 0 to 999999, and `n` takes the next one.

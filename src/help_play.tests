@@ -110,3 +110,9 @@ test "scrolling the help changes nothing behind it, and it opens again at the to
   _ = player.press(" ")
   expect player.state == before and player.press("?") == top
 }
+
+test "in a window that's too small to read it, Space still dismisses the help" {
+  var player = Player(size: (each(1, 4, 19, 20), each(1, 3, 4)))
+  _ = player.press("?j ")
+  expect player.state == Player().state
+}

@@ -240,7 +240,8 @@ pub fn Hunt.has_call_that_counts(self) -> Bool {
   logbook.standings(@bearings).any(standing => standing is :counts)
 }
 
-// What a bearing was a bearing on. It has no source if it was a stray, which pointed at no signal.
+// What a bearing was a bearing on. It has no source if it was a stray, which was badly aimed or had
+// no signal.
 pub data Verdict { bearing: Bearing, source: Source? }
 
 // `shadow` has the tiles that cliffs hid from the beacon, and `marks` has an item for each verdict.

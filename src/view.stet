@@ -2,15 +2,14 @@
 import extra/term_ui as ui
 import extra/tui { Key, Run, Style }
 import ./app { App, Review }
-import ./effort
 import ./grid { Tile }
+import ./help
 import ./hunt { Action, Hunt }
 import ./landscape { Extent }
 import ./logbook { Call }
 import ./map_view
 import ./panel
 import ./picture { Picture }
-import ./scoring
 
 // The notice and the list of keys.
 const footer_rows = 2
@@ -48,7 +47,9 @@ const call_keys: List<(Key, Call?)> = [
 
 // This runs again after every key, so the state changes only inside `if ui.is_pressed(…)`.
 pub fn show(edit state: App, has_color: Bool) {
+  var size: (Size, Size) = (0, 0)
   ui.with_size((columns, rows) => {
+    size = (columns, rows)
     if state.review is not none and ui.is_pressed(:char('n')) {
       state = state.next_forest(extent_for(columns, rows))
     }
@@ -70,7 +71,7 @@ pub fn show(edit state: App, has_color: Bool) {
   }
 
   match state.dialog {
-    some(:help) => help_dialog(edit state)
+    some(:help) => help_dialog(edit state, size.0, size.1)
     some(:leaving) => leaving_dialog(edit state)
     none => {}
   }
@@ -177,42 +178,39 @@ fn footer(notice: Str, keys: [(Str, Str)], gap: Str = "  ") {
   ui.styled_text(runs, wraps: false)
 }
 
-const help_text = """
-  Find the hidden beacon before dark. Only the log and calls take no time.
+// The help scrolls if it doesn't fit, above a prompt that always shows.
+fn help_dialog(edit state: App, columns: Size, rows: Size) {
+  // The border and its margins take four columns, and a scroll bar one more. The border and the
+  // prompt take three rows.
+  width = min(columns, 80)
+  whole = help.lines(width - 4)
+  spare_rows = rows - 3 - whole.size
+  ui.dialog(
+    "help",
+    "Forest Beacon Hunt",
+    width: :fixed(width),
+    height: :fixed(min(rows, whole.size + 4)),
+    () => {
+      if spare_rows >= 0 {
+        for line in whole { ui.label(line) }
+        ui.spacer()
+        ui.label("Press Space to go on.", style: Style { bold: true })
+      } else {
+        lines = help.lines(width - 5)
+        ui.scroll_list("text", lines.size, index => ui.label(lines[index]))
+        ui.label("↑↓ to scroll. Press Space to go on.", style: Style { bold: true })
+        if pressed_step() is some(by) { ui.scroll_by("text", by) }
+      }
 
-   ←↑↓→ or hjkl  walk, quickest in clearings and slowest in thickets
-   a d, A D      turn the antenna 15°, or 5°, and listen ({effort.listening} s)
-   Space         plot a bearing the way the antenna points ({effort.plotting / 60} min)
-   Enter         search your tile and the 8 around it ({effort.searching / 60} min)
-   Tab           open the log: ↑↓ or k j choose, and Tab or Esc shuts it
-   t e, u        call the chosen or newest bearing true or an echo, or undo
+      for key in [Key.char(' '), :enter, :escape, :char('?')] {
+        if ui.is_pressed(key) { state.dialog = none }
+      }
 
-  Turn until the signal peaks, and plot a line, best from a clearing. Do
-  that again elsewhere, and search where the lines cross. Close to the
-  beacon the meter is pinned, so trust your lines. Cliffs block the signal
-  and bounce it, so a line that runs into bare rock may be an echo.
-
-  The log keeps each bearing's reading, ground and dial. A line is amber, or
-  blue if you call it true, or faint and broken if an echo. Calls can change
-  until the hunt ends. Only a win scores: 500, up to 500 for daylight, and
-  +{scoring.points_per_call} a right call or -{scoring.points_per_call} a wrong one, up to ±{scoring.calls_limit}. Any call on a stray, a
-  line at no signal, is wrong. A call doesn't count (×) if the meter was
-  pinned, or if an earlier one that counts is within {logbook.repeat_tiles} tiles and {logbook.repeat_degrees}° of it.
-
-  Press Space to go on.
-  """
-
-fn help_dialog(edit state: App) {
-  ui.dialog("help", "Forest Beacon Hunt", width: :fixed(80), () => {
-    ui.column(padding: (1, 0), () => ui.text(help_text))
-    for key in [Key.char(' '), :enter, :escape, :char('?')] {
-      if ui.is_pressed(key) { state.dialog = none }
-    }
-
-    if ui.is_pressed(:char('q')) {
-      state.dialog = if state.review is none { :leaving } else { none }
-    }
-  })
+      if ui.is_pressed(:char('q')) {
+        state.dialog = if state.review is none { :leaving } else { none }
+      }
+    },
+  )
 }
 
 fn leaving_dialog(edit state: App) {

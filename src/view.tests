@@ -87,7 +87,7 @@ test "a long list of bearings scrolls to the one that's selected" {
 test "the help fits on the screen, and no time passes while it's open" {
   var player = Player()
   screen = player.press("?dj")
-  expect help_text.lines().all(line => screen.contains(line))
+  expect help.lines(76).all(line => screen.contains(line))
   expect not player.press(" ").contains("Forest Beacon Hunt")
   expect player.state.game == Player().state.game
 }
