@@ -47,9 +47,7 @@ fn patches(player: Player, screen: Screen) -> List<Patch> {
   found
 }
 
-test "ground in shadow never looks like ground in sight, whatever is drawn on it" (outing: Outing) {
-  var player = Player.after(outing)
-  player.state.act(:give_up)
+fn expect_shadow_unlike_sight(edit player: Player) {
   for depth in depths {
     screen = player.screen_in(depth)
     all = patches(player, screen)
@@ -61,6 +59,19 @@ test "ground in shadow never looks like ground in sight, whatever is drawn on it
       }
     }
   }
+}
+
+test "ground in shadow never looks like ground in sight, whatever is drawn on it" (outing: Outing) {
+  var player = Player.after(outing)
+  player.state.act(:give_up)
+  expect_shadow_unlike_sight(edit player)
+}
+
+test "a trail through a thicket in shadow doesn't pass for one under trees in sight" {
+  (seed, keys) = each((0, "_jjjj_hhhhh"), (80, "_hhh"))
+  var player = Player.on_seed(seed)
+  _ = player.play(keys + "qg")
+  expect_shadow_unlike_sight(edit player)
 }
 
 test "in color, no two grounds have the same colors in shadow" (seed: u8) {
