@@ -74,9 +74,38 @@ test "a trail through a thicket in shadow doesn't pass for one under trees in si
   expect_shadow_unlike_sight(edit player)
 }
 
-test "in color, no two grounds have the same colors in shadow" (seed: u8) {
-  var player = Player.on_seed(seed)
-  player.state.act(:give_up)
+// Each ground lies on both sides of a cliff, and all that's east of the cliff is in shadow.
+const divide = """
+  B....#...a..
+  ttttt#tttttt
+  %%%%%#%%%%%%
+  .....#......
+  .....#......
+  ............
+  """
+
+// The trail crosses each ground in shadow and in sight. These keys are typed once on each side.
+fn after_crossing_the_divide(keys: Str) -> Player {
+  var player = Player(divide, size: (2 * 12 + 20, 6 + 2))
+  _ = player.play("jjjj" + keys + "jhhhhhhkk" + keys + "kkkqg")
+  player
+}
+
+test "on every ground, a trail in shadow is unlike any in sight, even searched or under a line" {
+  var player = after_crossing_the_divide(each("", "_", "kk!jj"))
+  expect_shadow_unlike_sight(edit player)
+}
+
+test "with 256 colors or more, the trail still shows on every ground in shadow" {
+  var player = after_crossing_the_divide("")
+  screen = player.screen_in(each(:true_color, :ansi256))
+  for y in 0..3 {
+    (trodden, beside) = (screen.at(Tile { x: 9, y }), screen.at(Tile { x: 10, y }))
+    expect trodden[1].glyph == '░' and trodden[1].backdrop() != beside[1].backdrop()
+  }
+}
+
+fn expect_grounds_apart_in_shadow(edit player: Player) {
   for depth in depths.filter(depth => depth is not :no_color) {
     screen = player.screen_in(depth)
     shaded = patches(player, screen).filter(patch => patch.is_in_shadow)
@@ -85,6 +114,17 @@ test "in color, no two grounds have the same colors in shadow" (seed: u8) {
       expect shaded.all(other => other.cover == patch.cover or other.look.style != patch.look.style)
     }
   }
+}
+
+test "in color, no two grounds have the same colors in shadow" (seed: u8) {
+  var player = Player.on_seed(seed)
+  player.state.act(:give_up)
+  expect_grounds_apart_in_shadow(edit player)
+}
+
+test "the trail doesn't make two grounds alike in shadow" {
+  var player = after_crossing_the_divide("")
+  expect_grounds_apart_in_shadow(edit player)
 }
 
 test "no shadow shows until the hunt is over" (outing: Outing) {
