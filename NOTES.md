@@ -46,7 +46,7 @@ None.
   true even if it misses by 20°.
 - Ground in shadow is hatched (░), in a different blue for each ground, and the legend shows all
   three. With no color it's dim as well, which shows where a line or a search covers the hatching.
-  Rock is never shaded.
+  My trail through it is a brighter blue, with 256 colors or more. Rock is never shaded.
 - The revealed map stays on the beacon, whichever bearing is chosen.
 - Lines can't be erased. Their tags on the map show the last two digits of their numbers.
 - The log opens only once there's a bearing, with the newest chosen, and the choice wraps round.

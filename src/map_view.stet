@@ -44,7 +44,7 @@ fn land(woods: Forest, gloom: Percent) -> Picture {
 }
 
 // Ground in radio shadow is hatched and blue, as no other ground is. Each paper stays blue with 256
-// colors, even on the trail. With 16 they're all one blue, so the inks have different hues.
+// colors. With 16 they're all one blue, so the inks have different hues.
 table shadow_look(cover: Cover) -> (Str, Rgb, Rgb) {
   :clearing => ("░░", Rgb(50, 110, 150), Rgb(10, 50, 116))
   :trees    => ("♣░", Rgb(70, 90, 220), Rgb(20, 32, 118))
@@ -117,10 +117,13 @@ table call_weight(call: Call?) -> Weight {
 
 const antenna_dots = 12
 
-// The player's trail, and the ground that they've searched.
+// The player's trail, and the ground that they've searched. With 256 colors, sand would turn a
+// shadow's blue to gray, so there the trail is a brighter blue.
 fn tracks(edit sheet: Picture, game: Hunt) {
   for tile in game.visited {
-    for half in 0..2 { sheet.tint(2 * tile.x + half, tile.y, palette.sand, 20) }
+    is_shaded = sheet.cell(2 * tile.x, tile.y)?.is_shaded == true
+    (color, share) = if is_shaded { (palette.cobalt, 30) } else { (palette.sand, 20) }
+    for half in 0..2 { sheet.tint(2 * tile.x + half, tile.y, color, share) }
   }
 
   reach = hunt.search_radius

@@ -15,3 +15,4 @@ pub const red = Rgb(255, 105, 95)
 pub const violet = Rgb(75, 45, 185)
 pub const sky = Rgb(110, 225, 255)
 pub const ash = Rgb(148, 148, 142)
+pub const cobalt = Rgb(30, 50, 255)
