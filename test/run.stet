@@ -49,6 +49,14 @@ fn main() {
     ("qg", "YOU GAVE UP"),
   ])
 
+  // The smallest window in which all of the help can be read.
+  play(40, 9, [
+    ("", "↑↓ to scroll. Press Space to go on."),
+    ("j".repeat(60), "20° of it."),
+    (" ", "Daylight   1:20:00"),
+    ("qg", "YOU GAVE UP"),
+  ])
+
   // The largest forest, with as many bearings as its 340 minutes of daylight allow.
   var steps: List<(Text, Text)> = [(" ", "5:40:00")]
   for batch in 1..=16 {
@@ -62,6 +70,7 @@ fn main() {
   steps.push(("\t", "▸320 000° none"))
   steps.push(("je".repeat(20), "▸ 20 000° echo"))
   steps.push(("\t", "Antenna"))
+  steps.push(("", "Find   517 ± calls"))
   steps.push((" ".repeat(20), "NIGHT HAS FALLEN"))
   steps.push(("n", "A beacon is transmitting"))
   steps.push(("qg", "YOU GAVE UP"))
