@@ -9,7 +9,7 @@ true ones cross.
     tmp/main --seed 3     # the same forest on any terminal of the same size
 
 It's best at 80 by 24 or larger, with color and a font that has braille. The forest is grown to fill
-the window.
+the window. In a smaller one, Up and Down or `k` `j` scroll the help.
 
 | Key | What it does | Daylight used |
 |-|-|-|
@@ -22,20 +22,23 @@ the window.
 | `?` `q` | Help, and quit or give up | |
 
 The clock only runs when you act. Finding the beacon scores 500, up to 500 more for the daylight
-that's left, and up to 200 more or less for your calls. Afterward the map shows the beacon and the
-shadows that the cliffs cast, and the list shows which calls were right. Up and Down step through
-your bearings, tracing each echo back to the beacon, and `n` deals the next forest.
+that's left, and up to 200 more or less for your calls. Afterward the map shows the beacon, and
+hatches the shadows that the cliffs cast in blue. The list shows which calls were right. Up and Down
+step through your bearings, marking each echo's cliff with »« and tracing it back to the beacon, and
+`n` deals the next forest.
 
 During a hunt, "Find now" beside the map is what you'd score if you searched this moment and found
 the beacon, allowing for the search's 8 minutes. It leaves out the points for your calls, since they
-would tell you which are right. A window with fewer than 20 rows may have no room for it.
+would tell you which are right, and so it says "± calls" while any call counts. A window with fewer
+than 20 rows may have no room for it.
 
 ## The log and calls
 - The log keeps each bearing's heading, reading, ground and dial, as they were when you plotted it.
 - A line is amber until you call it, blue if you call it true, and faint and broken if you call it
-  an echo. You can change a call until the hunt ends.
-- After the hunt, each bearing gets a verdict: true, an echo, or a stray, which missed the signal.
-  It goes by what you heard, so a line from a shadow is never true, even if it crosses the beacon.
+  an echo. With no color, a true line is thicker. You can change a call until the hunt ends.
+- After the hunt, each bearing gets a verdict: true, an echo, or a stray, which was badly aimed or
+  had no signal. It goes by what you heard, so a line from a shadow is never true, even if it
+  crosses the beacon.
 - A call earns 25 if it's the bearing's verdict, and otherwise loses 25, so any call on a stray
   loses. The sum is held between −200 and 200. A hunt that's lost or given up scores 0.
 - A call doesn't count if the meter was pinned. Nor does a repeat, where an earlier bearing whose
@@ -88,11 +91,13 @@ Here, "in sight" means that no rock is in the way, and "pinned" that the meter r
   - "Find now" is 500, plus the points for any daylight that would be left after a search. A search
     that wins scores just that figure if no call counts. Otherwise, the calls add or take away up to
     200.
+  - "± calls" is due just when you've called a bearing that was plotted with the meter not pinned,
+    whichever way you called it. While it isn't due, a search that wins scores just the figure.
 - The hidden beacon
   - The beacon's place, the verdicts and which calls were right are given out only once the hunt is
     over.
   - Until then, nothing that's drawn on the map depends on where the beacon is. The panel and the
-    log depend on it only through the meter's readings.
+    log depend on it only through the meter's readings, now and in the log.
   - The daylight that you start with depends only on the forest's size.
 - The verdicts and the shadows
   - A bearing that's judged true points within 20° of a beacon that was in sight.
@@ -125,9 +130,14 @@ proved to deal no other.
 - The log on the screen: that it shows what was recorded, that a call goes to the bearing that you
   chose, and that you can't act while it's open. Also how called lines look, that a call doesn't
   move one, and that the final list and score show what was worked out.
-- That the screen shows "Find now" as it was worked out, only during a hunt, and where there's room.
-- That the whole screen, with its notices and dialogs, doesn't give away the beacon, or whether a
-  call is right.
+- That the screen shows "Find now" and "± calls" as they were worked out, only during a hunt, and
+  where there's room.
+- In full color, 256 colors, 16 and none: that rock still looks like rock under a line, that each
+  call's line has its own look, and that ground in shadow never looks like ground in sight.
+- That the revealed map picks out the chosen bearing's tag and cliff.
+- That all of the help can be read, in windows down to 40 by 9.
+- That the whole screen, with its notices and dialogs, doesn't give away the beacon, the shadows, or
+  whether a call is right.
 - That some forest passes the checks, and that the beacon is a good way off.
 - That you can find the beacon without knowing the way. A simulated player with only the map and the
   meter wins at least 30 of 40 hunts at 80 by 24.
