@@ -16,6 +16,9 @@ pub const right = "\x1b[C"
 pub const left = "\x1b[D"
 pub const escape = "\x1b"
 
+// In seed 0, this plots an echo at 055° from (26, 9), and then a true line at 285° from (19, 10).
+pub const echo_then_true = "dddDD_ hjhhhhhh aaaaaaaaAA_"
+
 // From a, the short cliff hides the beacon and the long one echoes it.
 pub const valley = """
   ........######..........

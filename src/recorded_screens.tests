@@ -1,0 +1,32 @@
+// Holds some screens to a record, so that work on the look with 16 colors leaves the others alone.
+// If one of these is meant to change, look at the new screens, and then record the new digest.
+import codec
+import colors { ColorSupport }
+import sha256
+import ./player { Player, echo_then_true }
+
+// Each is a hunt in seed 0, with a screen after each group of keys.
+const hunts: List<List<Text>> = [
+  [echo_then_true, "qg"],
+  [echo_then_true, "jhhhjhhkhhkkkhhhhhhhk!"],
+  ["_", echo_then_true, "qg", "j", "j"],
+  ["hjhhhhhh"] + List<Text>.filled(10, "!"),
+  ["aaaaaa_ !!!!!!!!!!", "t", "e", "\t", "t", "u"],
+]
+
+fn digest_of_screens(depth: ColorSupport) -> Text {
+  var seen = ""
+  for hunt in hunts {
+    var player = Player.on_seed_zero()
+    for keys in hunt {
+      _ = player.play(keys)
+      seen.add("{player.screen_in(depth)}")
+    }
+  }
+
+  codec.hex(sha256.sha256(seen)[..8])
+}
+
+expect digest_of_screens(:true_color) == "e1861de93707099e"
+expect digest_of_screens(:ansi256) == "b98cf6808c2994ed"
+expect digest_of_screens(:no_color) == "cad7c3da1edaa3a5"
