@@ -28,15 +28,15 @@ fn expect_plain_crossings(edit player: Player) {
     for tile in woods.tiles() {
       for look in screen.at(tile).filter(look => look.has_dots()) {
         expect looks_like_rock(look, screen) == woods.rocks.has(tile)
-        if woods.rocks.has(tile) and depth is not :no_color {
-          expect look.style.color != look.style.background
-        }
+        if depth is not :no_color { expect look.style.color != look.style.background }
       }
     }
   }
 }
 
-test "on every map, a line shows on rock, and only rock looks like rock under it" (outing: Outing) {
+test "on every map, a line shows everywhere, and only rock looks like rock under it" (
+  outing: Outing,
+) {
   var player = Player.after(outing)
   expect_plain_crossings(edit player)
   _ = player.press("\t")

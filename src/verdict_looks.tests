@@ -1,8 +1,12 @@
 // How the revealed map's lines show their verdicts, and which one is chosen.
+import colors { ColorSupport }
 import extra/tui { Style }
-import ./grid { Tile }
-import ./player { Player, down, echo_then_true }
-import ./readback { Look, Screen }
+import ./grid { Point, Tile }
+import ./hunt { Debrief }
+import ./map_view { Terrain }
+import ./picture { Dot }
+import ./player { Outing, Player, down, echo_then_true }
+import ./readback { Look, Screen, depths }
 
 fn expect_every_dot_to_show(player: Player, screen: Screen) {
   for tile in player.state.game.woods().tiles() {
@@ -45,4 +49,115 @@ test "with 16 colors, a stray, an echo and a true line all show, and change when
 
   // Each of the three has one look while it's chosen, and another while it isn't.
   expect seen.size == 6
+}
+
+// How one cell of a line looks, and what it's drawn on.
+data Stroke { style: Style, verdict: Text, is_chosen: Bool, terrain: Terrain, is_in_shadow: Bool }
+
+fn dot_at(point: Point) -> Dot { Dot { x: 2 * point.x + 2, y: 2 * point.y + 2 } }
+
+fn cells_under(dots: [Dot]) -> Set<(Int, Int)> {
+  Set.of(dots.map(dot => (dot.x.floor_div(2), dot.y.floor_div(4))))
+}
+
+// Longer than the diagonal of a forest that's dealt at 80 by 24, in dots.
+const past_any_edge = 160
+
+// The cells in which a line is on top: the chosen line's, and another's if it has them to itself.
+fn owners(truth: Debrief, chosen: Size) -> Map<(Int, Int), Size?> {
+  var found = Map<(Int, Int), Size?>()
+  lines = truth.verdicts.map(verdict => {
+    cells_under(
+      picture.ray(dot_at(verdict.bearing.from.center()), verdict.bearing.heading, past_any_edge)
+    )
+  })
+
+  for index, line in lines {
+    for cell in line {
+      found[cell] = if found.has(cell) { none } else { index }
+    }
+  }
+
+  if truth.verdicts[chosen].source is some(:echo(face)) {
+    trace = picture.segment(dot_at(truth.beacon.center()), dot_at(face.middle()))
+    for cell in cells_under(trace) { found[cell] = none }
+  }
+
+  for cell in lines[chosen] { found[cell] = chosen }
+  found
+}
+
+// Each way that a line looks, as every bearing is chosen in turn.
+fn strokes(edit player: Player, depth: ColorSupport) -> List<Stroke> {
+  var found = List<Stroke>()
+  for _ in 0..player.state.game.bearings.size {
+    _ = player.press(down)
+    screen = player.screen_in(depth)
+    expect_every_dot_to_show(player, screen)
+    (woods, review) =
+      (player.state.game.woods(), player.state.review else panic("the hunt is over"))
+    for (column, row), owner in owners(review.truth, review.selected) {
+      index = owner else continue
+      tile = grid.tile_at(column.floor_div(2), row) else continue
+      if not woods.has(tile) or not screen.rows[row][column].has_dots() { continue }
+      found.push_unique(Stroke {
+        style: screen.rows[row][column].style,
+        verdict: match review.truth.verdicts[index].source {
+          some(:beacon) => "true"
+          some(:echo(_)) => "echo"
+          none => "stray"
+        },
+        is_chosen: index == review.selected,
+        terrain: if woods.rocks.has(tile) {
+          :cliff
+        } else {
+          map_view.terrain_under(woods.cover(tile))
+        },
+        is_in_shadow: woods.is_walkable(tile) and review.truth.shadow.has(tile),
+      })
+    }
+  }
+
+  found
+}
+
+// A look stands for one verdict, and tells whether the line is chosen.
+fn expect_no_two_alike(all: [Stroke]) {
+  for stroke in all {
+    for twin in all.filter(other => other.style == stroke.style) {
+      expect (twin.verdict, twin.is_chosen) == (stroke.verdict, stroke.is_chosen)
+    }
+  }
+}
+
+const depths_in_color = depths.filter(depth => depth is not :no_color)
+
+test "in color, every line shows, and its look tells its verdict and whether it's chosen" (
+  outing: Outing,
+) {
+  var player = Player.after(outing)
+
+  // A fan of bearings, so that one is true if the beacon is in sight.
+  for _ in 0..9 {
+    player.state.act(:turn(8))
+    player.state.act(:plot)
+  }
+
+  player.state.act(:give_up)
+  expect_no_two_alike(strokes(edit player, each(depths_in_color)))
+}
+
+test "in color, every verdict shows, chosen or not, on rock and each ground, in sight or in shadow" {
+  var all = List<Stroke>()
+  depth = each(depths_in_color)
+  for seed in [0, 2] {
+    var player = Player.on_seed(seed)
+    _ = player.play("dd_".repeat(12) + "hjhhhhhh" + "dd_".repeat(12) + "qg")
+    all += strokes(edit player, depth)
+  }
+
+  // These two hunts leave out none of the pairs.
+  pairs = all.map(stroke => (stroke.verdict, stroke.is_chosen, stroke.terrain, stroke.is_in_shadow))
+  expect Set.of(pairs).size == 3 * 2 * 7
+  expect_no_two_alike(all)
 }
