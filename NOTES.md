@@ -22,6 +22,7 @@ None.
 11. **Showing "Find now" uses no daylight, and changes no final score.**
 12. **I can always see where a plotted line crosses rock.**
 13. **On the revealed map, ground in shadow never looks like ground that's in sight of the beacon.**
+14. **A line is never drawn in the color of what's behind it.**
 
 ## Other rules that a player would notice
 - "Open ground" is a clearing. A clearing can still be in a cliff's shadow, and the clearings' lead
@@ -47,6 +48,9 @@ None.
 - Ground in shadow is hatched (░), in a different blue for each ground, and the legend shows all
   three. With no color it's dim as well, which shows where a line or a search covers the hatching.
   My trail through it is a brighter blue, with 256 colors or more. Rock is never shaded.
+- On the revealed map, in color, a true line, an echo and a stray differ on every ground, and each
+  looks different once it's chosen. The others are dimmer. With 16 colors, a true line is always
+  bright green and a stray always the same gray, so the chosen line is underlined all along.
 - The revealed map stays on the beacon, whichever bearing is chosen.
 - Lines can't be erased. Their tags on the map show the last two digits of their numbers.
 - The log opens only once there's a bearing, with the newest chosen, and the choice wraps round.

@@ -25,13 +25,11 @@ fn run_on_screen(seed: app.Seed) -> ui.Ending {
     (columns, rows) = screen.size()
     var state = App(seed, view.extent_for(columns, rows))
     state.dialog = :help
-    has_color = ScreenIo.palette() is :ansi16 | :ansi256 | :true_color
+    depth = ScreenIo.palette()
     ui.run(
       edit state,
       ui.Options { uses_mouse: false },
-      (edit draft, edit provider) => with ui.View = edit provider {
-        view.show(edit draft, has_color)
-      },
+      (edit draft, edit provider) => with ui.View = edit provider { view.show(edit draft, depth) },
     )
   })
 

@@ -1,4 +1,5 @@
 // Draws the map. A tile is two cells wide, which makes it about square, so angles look true.
+import colors { ColorSupport }
 import splitmix
 import extra/tui { Frame }
 import ./compass { Degrees }
@@ -200,10 +201,21 @@ pub table verdict_ink(source: radio.Source?) -> Rgb {
   none           => palette.muted
 }
 
+// The ink of a line that isn't chosen. With 16 colors, a dimmer green would be that of the trees.
+fn dimmed_ink(source: radio.Source?, depth: ColorSupport) -> Rgb {
+  ink = verdict_ink(source)
+  if depth is :ansi16 and source is some(:beacon) { ink } else { ink.blend(palette.night, 30) }
+}
+
 // Shows the beacon, shades the ground that it couldn't reach, and colors each line by its verdict.
 // The selected bearing is the brightest, and its tag is on top. If it's an echo, its cliff has a
 // mark of its own, and it's traced back to the beacon.
-pub fn revealed(game: Hunt, truth: Debrief, selected: Size) -> Picture {
+pub fn revealed(
+  game: Hunt,
+  truth: Debrief,
+  selected: Size,
+  depth: ColorSupport = :true_color,
+) -> Picture {
   woods = game.woods()
   var sheet = land(woods, gloom: 0)
   for tile in truth.shadow {
@@ -213,7 +225,7 @@ pub fn revealed(game: Hunt, truth: Debrief, selected: Size) -> Picture {
   tracks(edit sheet, game)
   for verdict in truth.verdicts {
     dots = dots_along(verdict.bearing.line(), sheet)
-    plot(edit sheet, dots, verdict_ink(verdict.source).blend(palette.night, 30))
+    plot(edit sheet, dots, dimmed_ink(verdict.source, depth))
   }
 
   if truth.verdicts.get(selected) is some(verdict) {
@@ -223,7 +235,9 @@ pub fn revealed(game: Hunt, truth: Debrief, selected: Size) -> Picture {
 
     dots = dots_along(verdict.bearing.line(), sheet)
     plot(edit sheet, dots, verdict_ink(verdict.source))
-    for dot in dots { sheet.highlight(dot) }
+
+    // With 16 colors, a true line or a stray is no brighter for being chosen.
+    for dot in dots { sheet.highlight(dot, is_underlined: depth is :ansi16) }
   }
 
   mark(edit sheet, game.position, "@ ", palette.white)

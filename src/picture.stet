@@ -25,13 +25,14 @@ pub fn Rgb.color(self) -> tui.Color { :rgb(@red, @green, @blue) }
 // How a line's dots look on a terminal with no colors.
 pub type Weight = faint | plain | heavy
 
-// The last four fields keep cells apart on a terminal with no colors.
+// The last five fields keep cells apart where colors can't.
 pub data Cell {
   glyph: Char = ' ',
   ink: Rgb,
   paper: Rgb,
   is_solid: Bool = false,        // in reverse video
-  is_highlighted: Bool = false,  // underlined, even in color if it's solid and so has no band
+  is_highlighted: Bool = false,  // underlined, with no color
+  is_underlined: Bool = false,   // underlined, even in color
   is_shaded: Bool = false,       // dim
   weight: Weight = :plain,
 }
@@ -44,7 +45,7 @@ fn Cell.style(self, has_color: Bool) -> Style {
     reverse: @is_solid,
     bold: not has_color and @weight is :heavy,
     dim: not has_color and not @is_solid and (@is_shaded or @weight is :faint),
-    underline: @is_highlighted and (@is_solid or not has_color),
+    underline: @is_underlined or (@is_highlighted and not has_color),
   }
 }
 
@@ -121,10 +122,11 @@ fn thickened(glyph: Char) -> Char {
 }
 
 // Picks out the cell that holds this dot, and leaves what's drawn there as it is. A band doesn't
-// cover a solid cell.
-pub fn Picture.highlight(edit self, dot: Dot, band: Rgb? = none) {
+// cover a solid cell, so that's always underlined.
+pub fn Picture.highlight(edit self, dot: Dot, band: Rgb? = none, is_underlined: Bool = false) {
   edit cell = @cell_under(dot) else return
   cell.is_highlighted = true
+  cell.is_underlined = is_underlined or cell.is_solid
   if not cell.is_solid and band is some(paper) { cell.paper = paper }
 }
 

@@ -75,11 +75,9 @@ pub fn Player.after(outing: Outing) -> Player {
 }
 
 // Types the keys, and returns what's then on the screen.
-pub fn Player.frame_after(edit self, keys: Str, has_color: Bool = true) -> tui.Frame {
+pub fn Player.frame_after(edit self, keys: Str, depth: ColorSupport = :true_color) -> tui.Frame {
   @session.send_keys(keys)
-  @session.render((edit provider) => with ui.View = edit provider {
-    view.show(edit @state, has_color)
-  })
+  @session.render((edit provider) => with ui.View = edit provider { view.show(edit @state, depth) })
 }
 
 pub fn Player.press(edit self, keys: Str) -> Text { @frame_after(keys).text() }
@@ -90,5 +88,5 @@ pub fn Player.play(edit self, keys: Str) -> Text {
 }
 
 pub fn Player.screen_in(edit self, depth: ColorSupport) -> Screen {
-  Screen(@frame_after("", has_color: depth is not :no_color), depth)
+  Screen(@frame_after("", depth), depth)
 }

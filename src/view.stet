@@ -1,4 +1,5 @@
 // What the screen shows, and what each key does.
+import colors { ColorSupport }
 import extra/term_ui as ui
 import extra/tui { Key, Run, Style }
 import ./app { App, Review }
@@ -46,7 +47,7 @@ const call_keys: List<(Key, Call?)> = [
 ]
 
 // This runs again after every key, so the state changes only inside `if ui.is_pressed(…)`.
-pub fn show(edit state: App, has_color: Bool) {
+pub fn show(edit state: App, depth: ColorSupport) {
   var size: (Size, Size) = (0, 0)
   ui.with_size((columns, rows) => {
     size = (columns, rows)
@@ -55,11 +56,11 @@ pub fn show(edit state: App, has_color: Bool) {
     }
 
     if edit state.review is some(review) {
-      review_screen(state.game, state.seed, edit review, has_color)
+      review_screen(state.game, state.seed, edit review, depth)
     } else if state.chosen is some(chosen) {
-      log_screen(edit state, chosen, has_color)
+      log_screen(edit state, chosen, depth)
     } else {
-      hunt_screen(edit state, has_color)
+      hunt_screen(edit state, depth)
     }
   })
 
@@ -77,11 +78,11 @@ pub fn show(edit state: App, has_color: Bool) {
   }
 }
 
-fn hunt_screen(edit state: App, has_color: Bool) {
+fn hunt_screen(edit state: App, depth: ColorSupport) {
   game = state.game
   map_and_panel(
     game.position,
-    has_color,
+    depth,
     () => map_view.during_hunt(game),
     rows => panel.during_hunt(game, rows),
   )
@@ -106,11 +107,11 @@ fn hunt_screen(edit state: App, has_color: Bool) {
   if ui.is_pressed(:tab) { state.open_log() }
 }
 
-fn log_screen(edit state: App, chosen: Size, has_color: Bool) {
+fn log_screen(edit state: App, chosen: Size, depth: ColorSupport) {
   game = state.game
   map_and_panel(
     game.bearings[chosen].from,
-    has_color,
+    depth,
     () => map_view.during_hunt(game, chosen),
     rows => panel.log(game, chosen, rows),
   )
@@ -139,14 +140,14 @@ fn pressed_step() -> Int? {
   if ui.is_pressed(:down) or ui.is_pressed(:char('j')) { 1 } else { none }
 }
 
-fn review_screen(game: Hunt, seed: app.Seed, edit review: Review, has_color: Bool) {
+fn review_screen(game: Hunt, seed: app.Seed, edit review: Review, depth: ColorSupport) {
   if pressed_step() is some(by) { review.move_selection(by) }
 
   (truth, selected) = (review.truth, review.selected)
   map_and_panel(
     truth.beacon,
-    has_color,
-    () => map_view.revealed(game, truth, selected),
+    depth,
+    () => map_view.revealed(game, truth, selected, depth),
     rows => panel.revealed(game, truth, selected, seed, rows),
   )
   footer(review.explanation(), [("↑↓", "choose a bearing"), ("n", "new forest")])
@@ -154,10 +155,11 @@ fn review_screen(game: Hunt, seed: app.Seed, edit review: Review, has_color: Boo
 
 fn map_and_panel(
   focus: Tile,
-  has_color: Bool,
+  depth: ColorSupport,
   draw_map: fn() -> Picture,
   draw_panel: fn(Size) -> Picture,
 ) {
+  has_color = depth is :ansi16 | :ansi256 | :true_color
   ui.row(() => {
     ui.canvas((edit frame) => map_view.show(draw_map(), focus, edit frame, has_color))
     ui.canvas(width: :fixed(panel.columns), (edit frame) => {
