@@ -1,0 +1,68 @@
+// How the ground and the cliffs look with 16 colors, as the light fades.
+import extra/tui { Color }
+import ./grid { Tile }
+import ./map_view { Terrain }
+import ./player { Player }
+import ./readback { Look, Screen }
+
+// The legend is at the foot of the panel, while the log is shut.
+fn legend_background(screen: Screen, terrain: Terrain) -> Color {
+  row = screen.rows[18 + Int(terrain)][61..]
+  expect row.map(look => "{look.glyph}").join("").contains(terrain.name)
+  row[0].style.background
+}
+
+fn has_background(screen: Screen, tile: Tile, color: Color) -> Bool {
+  screen.at(tile).all(look => look.style.background == color)
+}
+
+fn shows_a_peak(look: Look) -> Bool {
+  look.glyph is '▲' | '▴' and look.style.color != look.style.background
+}
+
+const cliff = Tile { x: 22, y: 9 }
+
+test "with 16 colors, my trail at dusk is still trees, and the cliff beside it has its peaks" {
+  var player = Player.on_seed_zero()
+  expect player.play("hjhhhhhh !!!!!!!").contains("Daylight   0:26:30")
+  screen = player.screen_in(:ansi16)
+  trees = legend_background(screen, :trees)
+  expect trees != legend_background(screen, :cliff)
+  for x in 21..=25 { expect has_background(screen, Tile { x, y: 10 }, trees) }
+  expect screen.at(cliff).all(look => shows_a_peak(look))
+}
+
+test "with 16 colors, each ground has the legend's background until the last minutes" {
+  var player = Player.on_seed_zero()
+  _ = player.play("hjhhhhhh")
+  tiles = [Tile { x: 1, y: 1 }, Tile { x: 10, y: 7 }, Tile { x: 7, y: 4 }, cliff]
+  for _ in 0..10 {
+    _ = player.play("!")
+    screen = player.screen_in(:ansi16)
+    legend = Terrain.all.map(terrain => legend_background(screen, terrain))
+    for index, tile in tiles {
+      expect has_background(screen, tile, legend[index]) and legend.find(legend[index]) == index
+    }
+
+    expect screen.at(cliff).all(look => shows_a_peak(look))
+  }
+
+  expect player.press("").contains("Daylight   0:02:30")
+}
+
+test "with 16 colors, a line at dusk shows in every cell, and so do the nine rocks under it" {
+  var player = Player.on_seed_zero()
+  expect player.play("aaaaaa_ !!!!!!!!!!").contains("Daylight   0:08:00")
+  rock = legend_background(player.screen_in(:ansi16), :cliff)
+  call = each("", "t", "e")
+  _ = player.play(each("", "\t") + call)
+  screen = player.screen_in(:ansi16)
+  for x in 0..26 {
+    dotted = screen.at(Tile { x, y: 9 }).filter(look => look.has_dots())
+    expect dotted.size == 2 or (call == "e" and dotted.size == 1)  // An echo is dashed.
+    for look in dotted {
+      expect look.style.color != look.style.background
+      expect (look.style.background == rock) == (x is 2 | 3 | 11 | 19..=24)
+    }
+  }
+}
