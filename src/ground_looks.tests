@@ -2,7 +2,7 @@
 import extra/tui { Color }
 import ./grid { Tile }
 import ./map_view { Terrain }
-import ./player { Player }
+import ./player { Outing, Player }
 import ./readback { Look, Screen }
 
 // The legend is at the foot of the panel, while the log is shut.
@@ -65,4 +65,87 @@ test "with 16 colors, a line at dusk shows in every cell, and so do the nine roc
       expect (look.style.background == rock) == (x is 2 | 3 | 11 | 19..=24)
     }
   }
+}
+
+fn terrain_at(player: Player, tile: Tile) -> Terrain {
+  woods = player.state.game.woods()
+  if woods.rocks.has(tile) { :cliff } else { map_view.terrain_under(woods.cover(tile)) }
+}
+
+// The player, the tags, and once the hunt is over, the beacon and the echoing cliffs.
+fn marked_tiles(player: Player) -> List<Tile> {
+  game = player.state.game
+  var tiles = game.bearings.map(bearing => bearing.from) + [game.position]
+  if game.debrief() is some(truth) {
+    tiles.push(truth.beacon)
+    for verdict in truth.verdicts {
+      if verdict.source is some(:echo(face)) { tiles.push(face.rock) }
+    }
+  }
+
+  tiles
+}
+
+fn expect_ground_as_in_legend(edit player: Player, legend: [Color]) {
+  (screen, marked) = (player.screen_in(:ansi16), marked_tiles(player))
+  for tile in player.state.game.woods().tiles() {
+    terrain = terrain_at(player, tile)
+    for look in screen.at(tile) {
+      background = look.style.background
+      if terrain is not :cliff { expect background != legend[Int(Terrain.cliff)] }
+      if marked.has(tile) { continue }
+
+      is_on_band = player.state.chosen is not none and look.has_dots() and background == :blue
+      if terrain is :cliff {
+        expect background == legend[Int(terrain)] and (look.has_dots() or shows_a_peak(look))
+      } else if player.state.review is none and not is_on_band {
+        expect background == legend[Int(terrain)]
+      }
+    }
+  }
+}
+
+// With the log shut, with it open, and after giving up.
+fn expect_ground_as_in_legend_throughout(edit player: Player) {
+  var at_dawn = Player.on_seed_zero()
+  first_screen = at_dawn.screen_in(:ansi16)
+  legend = Terrain.all.map(terrain => legend_background(first_screen, terrain))
+  expect_ground_as_in_legend(edit player, legend)
+  _ = player.press("\t")
+  expect_ground_as_in_legend(edit player, legend)
+  player.state.act(:give_up)
+  expect_ground_as_in_legend(edit player, legend)
+}
+
+test "with 16 colors, cliffs have peaks, only they are gray, and a hunt keeps the legend's colors" (
+  outing: Outing,
+) {
+  var player = Player.after(outing)
+  expect_ground_as_in_legend_throughout(edit player)
+}
+
+// The walk down the west side crosses each ground.
+const strata = """
+  a...........
+  tttttttttttt
+  %%%%%%%%%%%%
+  ............
+  ....##.....B
+  ............
+  """
+
+test "with 16 colors, that's so for a trail on every ground, at every time of day" {
+  var player = Player(strata, size: (2 * 12 + 20, 6 + 2))
+  _ = player.play("jjjj ddddddd" + each("", "_", "_e"))
+
+  // A step to and fro in the clearing takes a minute, and the longest wait leaves under three.
+  _ = player.play("jk".repeat(4 * each(0..=13)))
+  expect player.state.review is none
+  expect_ground_as_in_legend_throughout(edit player)
+}
+
+test "with 16 colors, the tag of an echo or a stray doesn't give its ground the cliffs' gray" {
+  var player = Player.on_seed_zero()
+  _ = player.play(each("dddDD_e", "_") + "hj")
+  expect_ground_as_in_legend_throughout(edit player)
 }
