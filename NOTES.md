@@ -23,6 +23,7 @@ None.
 12. **I can always see where a plotted line crosses rock.**
 13. **On the revealed map, ground in shadow never looks like ground that's in sight of the beacon.**
 14. **A line is never drawn in the color of what's behind it.**
+15. **I can always tell a cliff from ground that I can walk on.**
 
 ## Other rules that a player would notice
 - "Open ground" is a clearing. A clearing can still be in a cliff's shadow, and the clearings' lead
@@ -60,6 +61,10 @@ None.
 - Rock stays gray under any line, or with no color, in reverse video. The chosen line, in the log or
   afterward, is underlined over rock, and with no color, all along. A gray line is paler over rock.
   Once the light starts to fade, my trail doesn't show under a line or the antenna.
+- A cliff shows its peaks at any time of day, unless a line or a mark covers them.
+- With 16 colors, the map doesn't darken at dusk, and my trail doesn't show. During a hunt, each
+  ground keeps the legend's background, except under the log's band or a mark. No ground ever has
+  the cliffs' background, so the tag of a gray line is a paler gray.
 - The chosen entry, its ground and why its call doesn't count all show down to 9 rows. Under 19, its
   dial may be cut off.
 - "Find now" is under the meter, or under the dial in the log, and shows with 20 rows or more. With

@@ -62,7 +62,10 @@ pub fn shade(edit sheet: Picture, column: Int, row: Int, cover: Cover) {
 }
 
 // The light fades over the second half of the hunt, in steps, since each one redraws every cell.
-fn dusk(game: Hunt) -> Percent { max(5 - 10 * game.seconds_left / game.daylight(), 0) * 10 }
+// With 16 colors there are no darker shades, and one ground would fade into another's color.
+fn dusk(game: Hunt, depth: ColorSupport) -> Percent {
+  if depth is :ansi16 { 0 } else { max(5 - 10 * game.seconds_left / game.daylight(), 0) * 10 }
+}
 
 fn arrow(heading: Degrees) -> Str {
   ["↑", "↗", "→", "↘", "↓", "↙", "←", "↖"][(heading + 22) / 45 % 8]
@@ -74,6 +77,12 @@ fn mark(edit sheet: Picture, tile: Tile, text: Str, paper: Rgb) {
 
 // A bearing's number, in the two cells of a tile.
 fn number_tag(index: Size) -> Text { ((index + 1) % 100).zero_pad(2) }
+
+// With 16 colors, a gray line's ink is the cliffs' background, so its tag is a paler gray.
+fn tag(edit sheet: Picture, tile: Tile, index: Size, ink: Rgb, depth: ColorSupport) {
+  paper = if depth is :ansi16 and ink.is_gray() { palette.text } else { ink }
+  mark(edit sheet, tile, number_tag(index), paper)
+}
 
 // A tile is 4 dots square, and so half a tile is 2.
 fn dot_at(point: grid.Point) -> Dot { Dot { x: 2 * point.x + 2, y: 2 * point.y + 2 } }
@@ -139,7 +148,7 @@ fn tracks(edit sheet: Picture, game: Hunt) {
   }
 }
 
-// With few colors, the trail at dusk is as gray as rock, and would pass for it under a line.
+// With 256 colors, the trail at dusk is as gray as rock, and would pass for it under a line.
 fn clear_trail(edit sheet: Picture, dots: [Dot], ground: Picture) {
   for dot in dots {
     bare = ground.cell_under(dot) else continue
@@ -148,13 +157,14 @@ fn clear_trail(edit sheet: Picture, dots: [Dot], ground: Picture) {
 }
 
 // The bearing that's chosen in the log runs on a colored band, and its tag is on top of the others.
-pub fn during_hunt(game: Hunt, chosen: Size? = none) -> Picture {
-  with_lines(game, game.lines(), chosen)
+pub fn during_hunt(game: Hunt, chosen: Size? = none, depth: ColorSupport = :true_color) -> Picture {
+  with_lines(game, game.lines(), chosen, depth)
 }
 
 // This doesn't read the bearings themselves, whose readings depend on where the beacon is.
-fn with_lines(game: Hunt, lines: [Line], chosen: Size?) -> Picture {
-  ground = land(game.woods(), dusk(game))
+fn with_lines(game: Hunt, lines: [Line], chosen: Size?, depth: ColorSupport) -> Picture {
+  gloom = dusk(game, depth)
+  ground = land(game.woods(), gloom)
   var sheet = ground
   tracks(edit sheet, game)
 
@@ -164,7 +174,7 @@ fn with_lines(game: Hunt, lines: [Line], chosen: Size?) -> Picture {
     .sorted_by(index => (lines[index].call != :echo, index == chosen))
   for index in order {
     dots = dots_as_called(lines[index], sheet)
-    if dusk(game) > 0 { clear_trail(edit sheet, dots, ground) }
+    if gloom > 0 { clear_trail(edit sheet, dots, ground) }
     plot(edit sheet, dots, call_ink(lines[index].call), call_weight(lines[index].call))
   }
 
@@ -175,12 +185,12 @@ fn with_lines(game: Hunt, lines: [Line], chosen: Size?) -> Picture {
   // The antenna would cover the start of a line that's just been plotted, so the log leaves it out.
   if chosen is none {
     dots = picture.ray(dot_at(game.position.center()), game.heading, antenna_dots)
-    if dusk(game) > 0 { clear_trail(edit sheet, dots, ground) }
+    if gloom > 0 { clear_trail(edit sheet, dots, ground) }
     plot(edit sheet, dots, palette.white)
   }
 
   for index in order.sorted_by(index => index == chosen) {
-    mark(edit sheet, lines[index].from, number_tag(index), call_ink(lines[index].call))
+    tag(edit sheet, lines[index].from, index, call_ink(lines[index].call), depth)
   }
 
   mark(edit sheet, game.position, "@{arrow(game.heading)}", palette.white)
@@ -188,9 +198,10 @@ fn with_lines(game: Hunt, lines: [Line], chosen: Size?) -> Picture {
 }
 
 // No glyph or color on the map depends on where the beacon is.
-pub proof fn map_hides_the_beacon(game: Hunt, other: Hunt, chosen: Size?) {
+pub proof fn map_hides_the_beacon(game: Hunt, other: Hunt, chosen: Size?, depth: ColorSupport) {
   require game.differs_only_in_beacon(other)
-  claim if during_hunt(game, chosen) returns first and during_hunt(other, chosen) returns second {
+  claim if during_hunt(game, chosen, depth) returns first
+      and during_hunt(other, chosen, depth) returns second {
     identical(first, second)
   }
 }
@@ -242,12 +253,12 @@ pub fn revealed(
 
   mark(edit sheet, game.position, "@ ", palette.white)
   for index, verdict in truth.verdicts {
-    mark(edit sheet, verdict.bearing.from, number_tag(index), verdict_ink(verdict.source))
+    tag(edit sheet, verdict.bearing.from, index, verdict_ink(verdict.source), depth)
     if verdict.source is some(:echo(face)) { mark(edit sheet, face.rock, "))", palette.red) }
   }
 
   if truth.verdicts.get(selected) is some(verdict) {
-    mark(edit sheet, verdict.bearing.from, number_tag(selected), verdict_ink(verdict.source))
+    tag(edit sheet, verdict.bearing.from, selected, verdict_ink(verdict.source), depth)
     if verdict.source is some(:echo(face)) { mark(edit sheet, face.rock, "»«", palette.amber) }
   }
 

@@ -83,7 +83,7 @@ fn hunt_screen(edit state: App, depth: ColorSupport) {
   map_and_panel(
     game.position,
     depth,
-    () => map_view.during_hunt(game),
+    () => map_view.during_hunt(game, depth: depth),
     rows => panel.during_hunt(game, rows),
   )
   footer(
@@ -112,7 +112,7 @@ fn log_screen(edit state: App, chosen: Size, depth: ColorSupport) {
   map_and_panel(
     game.bearings[chosen].from,
     depth,
-    () => map_view.during_hunt(game, chosen),
+    () => map_view.during_hunt(game, chosen, depth),
     rows => panel.log(game, chosen, rows),
   )
   footer(app.describe_call(game, chosen), [
