@@ -1,9 +1,9 @@
-// How the ground and the cliffs look with 16 colors, as the light fades.
+// How the ground and the cliffs look as the light fades, above all with 16 colors.
 import extra/tui { Color }
 import ./grid { Tile }
 import ./map_view { Terrain }
 import ./player { Outing, Player }
-import ./readback { Look, Screen }
+import ./readback { Look, Screen, depths }
 
 // The legend is at the foot of the panel, while the log is shut.
 fn legend_background(screen: Screen, terrain: Terrain) -> Color {
@@ -17,7 +17,8 @@ fn has_background(screen: Screen, tile: Tile, color: Color) -> Bool {
 }
 
 fn shows_a_peak(look: Look) -> Bool {
-  look.glyph is '▲' | '▴' and look.style.color != look.style.background
+  look.glyph is '▲' | '▴'
+    and (look.style.color is :usual or look.style.color != look.style.background)
 }
 
 const cliff = Tile { x: 22, y: 9 }
@@ -148,4 +149,16 @@ test "with 16 colors, the tag of an echo or a stray doesn't give its ground the 
   var player = Player.on_seed_zero()
   _ = player.play(each("dddDD_e", "_") + "hj")
   expect_ground_as_in_legend_throughout(edit player)
+}
+
+test "with any colors and at any time of day, only the cliffs show peaks, and they all do" {
+  var player = Player.on_seed_zero()
+  _ = player.play("hjhhhhhh" + "!".repeat(each(0..=10)))
+  screen = player.screen_in(each(depths))
+  woods = player.state.game.woods()
+  for tile in woods.tiles() {
+    for look in screen.at(tile).filter(look => not look.has_dots()) {
+      expect shows_a_peak(look) == woods.rocks.has(tile)
+    }
+  }
 }

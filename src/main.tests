@@ -2,6 +2,9 @@
 import sockets { FakeSignals }
 import system { FakeEnv, FakeLog, FakeStdin, FakeStdout }
 import unix { FakeTerminal }
+import extra/tui
+import ./grid { Tile }
+import ./readback { Screen }
 
 with Env = FakeEnv.new(),
   Log = FakeLog.new(),
@@ -25,6 +28,22 @@ test "--seed chooses the forest" {
   Stdin.after(1s, " qg")
   Stdin.after(2s, "q")
   expect main() == 0 and Stdout.out.contains("4242")
+}
+
+test "with TERM=xterm, the map is drawn for 16 colors" {
+  run_as_written()
+  Env.arguments = ["--seed", "0"]
+  Env.vars["TERM"] = "xterm"
+  Stdin.after(1s, " hjhhhhhh" + "\r".repeat(7))
+  Stdin.after(2s, "\x03")
+  _ = main()
+
+  // The last screen is gone once the program leaves the alternate one.
+  var pane = tui.Pane.new(80, 24, 0)
+  _ = pane.push(Stdout.out.cut_bytes("\x1b[?1049l").0)
+  expect pane.frame(0).text().contains("Daylight   0:26:30")
+  trail = Screen(pane.frame(0), :ansi16).at(Tile { x: 23, y: 10 })
+  expect trail.all(look => look.style.background == :green)
 }
 
 test "a seed that's out of range is refused" {
