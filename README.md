@@ -9,7 +9,8 @@ true ones cross.
     tmp/main --seed 3     # the same forest on any terminal of the same size
 
 It's best at 80 by 24 or larger, with color and a font that has braille. The forest is grown to fill
-the window. In a smaller one, Up and Down or `k` `j` scroll the help.
+the window. In a smaller one, Up and Down or `k` `j` scroll the help. With only 16 colors, the map
+doesn't darken at dusk or show your trail.
 
 | Key | What it does | Daylight used |
 |-|-|-|
@@ -134,6 +135,10 @@ proved to deal no other.
   where there's room.
 - In full color, 256 colors, 16 and none: that rock still looks like rock under a line, that each
   call's line has its own look, and that ground in shadow never looks like ground in sight.
+- In full color, 256 colors and 16: that no line has the color of what's behind it, and that a line
+  on the revealed map shows its verdict and whether it's chosen.
+- That cliffs show their peaks at any time of day. With 16 colors, also that no ground has their
+  background, and that during a hunt each ground keeps the legend's.
 - That the revealed map picks out the chosen bearing's tag and cliff.
 - That all of the help can be read, in windows down to 40 by 9.
 - That the whole screen, with its notices and dialogs, doesn't give away the beacon, the shadows, or
