@@ -50,8 +50,8 @@ None.
   three. With no color it's dim as well, which shows where a line or a search covers the hatching.
   My trail through it is a brighter blue, with 256 colors or more. Rock is never shaded.
 - On the revealed map, in color, a true line, an echo and a stray differ on every ground, and each
-  looks different once it's chosen. The others are dimmer. With 16 colors, a true line is always
-  bright green and a stray always the same gray, so the chosen line is underlined all along.
+  looks different once it's chosen. With 16 colors, only an echo gets brighter, and so the chosen
+  line is underlined all along.
 - The revealed map stays on the beacon, whichever bearing is chosen.
 - Lines can't be erased. Their tags on the map show the last two digits of their numbers.
 - The log opens only once there's a bearing, with the newest chosen, and the choice wraps round.

@@ -219,8 +219,8 @@ fn dimmed_ink(source: radio.Source?, depth: ColorSupport) -> Rgb {
 }
 
 // Shows the beacon, shades the ground that it couldn't reach, and colors each line by its verdict.
-// The selected bearing is the brightest, and its tag is on top. If it's an echo, its cliff has a
-// mark of its own, and it's traced back to the beacon.
+// The selected bearing stands out, and its tag is on top. If it's an echo, its cliff has a mark of
+// its own, and it's traced back to the beacon.
 pub fn revealed(
   game: Hunt,
   truth: Debrief,
