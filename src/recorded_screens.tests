@@ -1,5 +1,6 @@
-// Holds some screens to a record, so that work on the look with 16 colors leaves the others alone.
-// If one of these is meant to change, look at the new screens, and then record the new digest.
+// Guards against any change to the screen that wasn't meant. It holds every cell of five hunts to a
+// record, in full color, 256 colors, 16 and none. If a screen is meant to change, look at the new
+// one, and then record the new digest.
 import codec
 import colors { ColorSupport }
 import sha256
@@ -29,4 +30,5 @@ fn digest_of_screens(depth: ColorSupport) -> Text {
 
 expect digest_of_screens(:true_color) == "e1861de93707099e"
 expect digest_of_screens(:ansi256) == "b98cf6808c2994ed"
+expect digest_of_screens(:ansi16) == "9f70121775a6889f"
 expect digest_of_screens(:no_color) == "cad7c3da1edaa3a5"
