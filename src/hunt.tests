@@ -1,43 +1,37 @@
 import ./landscape { Extent }
-import ./sketch
+import ./sketch { after }
 
-const picture = """
+const strip = """
   at%......
   #.......B
   """
 
-fn after(actions: [Action], daylight: dealer.Daylight = 3600) -> Hunt {
-  var game = Hunt.new(sketch.course_of(picture, daylight))
-  for action in actions { game.act(action) }
-  game
-}
-
 fn east(count: Size) -> List<Action> { List<Action>.filled(count, :walk(:east)) }
 
 test "each action takes its time" {
-  expect after(east(3)).seconds_left == 3600 - 60 - 150 - 30
-  expect after([:turn(3), :turn(-1)]).seconds_left == 3600 - 20
-  expect after([:plot]).seconds_left == 3600 - 60
-  expect after([:search]).seconds_left == 3600 - 480
+  expect after(strip, east(3)).seconds_left == 3600 - 60 - 150 - 30
+  expect after(strip, [:turn(3), :turn(-1)]).seconds_left == 3600 - 20
+  expect after(strip, [:plot]).seconds_left == 3600 - 60
+  expect after(strip, [:search]).seconds_left == 3600 - 480
 }
 
 test "walking into a cliff or the edge changes nothing" {
-  expect after([:walk(each(:south, :west, :north))]) == after([])
+  expect after(strip, [:walk(each(:south, :west, :north))]) == after(strip, [])
 }
 
 test "the antenna turns both ways, and keeps its heading on a walk" {
-  expect after([:turn(3), :walk(:east)]).heading == 15
-  expect after([:turn(-1)]).heading == 355
+  expect after(strip, [:turn(3), :walk(:east)]).heading == 15
+  expect after(strip, [:turn(-1)]).heading == 355
 }
 
 test "the sweep shows only what was heard from this tile" {
-  swept = after([:walk(:east), :turn(18), :turn(2), :turn(-2)]).readings()
+  swept = after(strip, [:walk(:east), :turn(18), :turn(2), :turn(-2)]).readings()
   expect swept == Readings { now: 53, swept: [(0, 6), (90, 53), (100, 53)] }
-  expect after([:turn(18), :turn(2), :walk(:east)]).readings().swept == [(100, 53)]
+  expect after(strip, [:turn(18), :turn(2), :walk(:east)]).readings().swept == [(100, 53)]
 }
 
 test "a bearing keeps what the meter showed, whatever is heard afterward" {
-  game = after([:walk(:east), :turn(18), :plot, :turn(2), :plot, :turn(9), :walk(:east)])
+  game = after(strip, [:walk(:east), :turn(18), :plot, :turn(2), :plot, :turn(9), :walk(:east)])
   expect game.bearings.map(bearing => bearing.readings) == [
     Readings { now: 53, swept: [(0, 6), (90, 53)] },
     Readings { now: 53, swept: [(0, 6), (90, 53), (100, 53)] },
@@ -45,7 +39,7 @@ test "a bearing keeps what the meter showed, whatever is heard afterward" {
 }
 
 test "a call can't be changed once the hunt is over" {
-  var game = after([:plot])
+  var game = after(strip, [:plot])
   game.call(0, :echo)
   game.act(:give_up)
   game.call(0, each(some(Call.direct), none))
@@ -53,27 +47,27 @@ test "a call can't be changed once the hunt is over" {
 }
 
 test "a search finds the beacon from the next tile, and walking over it doesn't" {
-  expect after(east(6) + [:search]).status == :hunting
-  expect after(east(7) + [:search]).status == :found
-  expect after(east(8) + [:walk(:south)]).status == :hunting
+  expect after(strip, east(6) + [:search]).status == :hunting
+  expect after(strip, east(7) + [:search]).status == :found
+  expect after(strip, east(8) + [:walk(:south)]).status == :hunting
 }
 
 test "night ends the hunt, but a search that's begun in daylight counts" {
-  expect after(east(7) + [:search], daylight: 360).status == :benighted
-  expect after(east(7) + [:search], daylight: 361).status == :found
+  expect after(strip, east(7) + [:search], daylight: 360).status == :benighted
+  expect after(strip, east(7) + [:search], daylight: 361).status == :found
 }
 
 test "a quicker find scores more" {
-  expect after(east(7) + [:search]).debrief()?.score.total() == 883
-  expect after(east(7) + [:search], daylight: 361).debrief()?.score.total() == 500
-  expect after([:give_up]).debrief()?.score.total() == 0
+  expect after(strip, east(7) + [:search]).debrief()?.score.total() == 883
+  expect after(strip, east(7) + [:search], daylight: 361).debrief()?.score.total() == 500
+  expect after(strip, [:give_up]).debrief()?.score.total() == 0
 }
 
 test "the score if found allows for the search, and is what the search then scores" {
   // The walk takes 6 minutes, so the first three leave 1 second, 8 minutes, and 2 seconds more.
   (daylight, score) = each((361, 500), (840, 500), (842, 501), (3600, 883))
-  expect after(east(7), daylight).score_if_found() == score
-  expect after(east(7) + [:search], daylight).debrief()?.score.total() == score
+  expect after(strip, east(7), daylight).score_if_found() == score
+  expect after(strip, east(7) + [:search], daylight).debrief()?.score.total() == score
 }
 
 test "the dealer's solution wins, with two of the slowest sweeps on the way" (seed: Int) {
@@ -102,19 +96,19 @@ test "the dealer's solution wins in the smallest, largest and narrowest forests"
 }
 
 test "there's no debrief until the hunt is over" {
-  expect after([:plot, :search]).debrief() is none
-  expect after([:give_up]).debrief()?.beacon == Tile { x: 8, y: 1 }
+  expect after(strip, [:plot, :search]).debrief() is none
+  expect after(strip, [:give_up]).debrief()?.beacon == Tile { x: 8, y: 1 }
 }
 
 test "the debrief tells an echo, a stray and a true bearing apart" {
-  var game = Hunt.new(sketch.course_of("""
+  picture = """
     ......#......
     .............
     .............
     a.....#.....B
     .............
     .............
-    """))
+    """
   actions: List<Action> = [
     :turn(13),
     :plot,
@@ -126,9 +120,8 @@ test "the debrief tells an echo, a stray and a true bearing apart" {
     :plot,
     :give_up,
   ]
-  for action in actions { game.act(action) }
 
-  truth = game.debrief() else panic("it's over")
+  truth = after(picture, actions).debrief() else panic("it's over")
   expect truth.verdicts.map(verdict => verdict.bearing.heading) == [65, 180, 80]
   expect truth.verdicts[0].source == :echo(radio.Face { rock: Tile { x: 6, y: 0 }, side: :south })
   expect truth.verdicts[1].source is none
@@ -145,9 +138,7 @@ const close_by = """
 
 // What the last of these actions, which has to plot a bearing, is afterward said to have been on.
 fn last_source(drawing: Str, actions: [Action]) -> Source? {
-  var game = Hunt.new(sketch.course_of(drawing))
-  for action in actions { game.act(action) }
-  game.act(:give_up)
+  game = after(drawing, actions + [:give_up])
   (game.debrief()?.verdicts.last() else panic("a bearing was plotted")).source
 }
 

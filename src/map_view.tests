@@ -1,6 +1,6 @@
 import ./dealer
 import ./readback { ScreenCell, ScreenDot }
-import ./sketch
+import ./sketch { after, valley }
 
 // A tile is 4 dots square.
 fn middle_of(tile: Tile) -> (F64, F64) { (F64(4 * tile.x + 2), F64(4 * tile.y + 2)) }
@@ -78,33 +78,10 @@ fn glyphs_at(sheet: Picture, tile: Tile) -> List<Char> {
   readback.cells_of(sheet).filter(cell => tile_of(cell) == tile).map(cell => cell.glyph)
 }
 
-// From a, the short cliff hides the beacon and the long one echoes it.
-const valley = """
-  ........######..........
-  ........................
-  ........................
-  ...........#............
-  ...a.......#.......B....
-  ...........#............
-  ........................
-  ..tt....................
-  ..%%....................
-  ........................
-  ........................
-  ........................
-  ........................
-  """
-
-fn after(actions: [hunt.Action]) -> Hunt {
-  var game = Hunt(sketch.course_of(valley))
-  for action in actions { game.act(action) }
-  game
-}
-
 fn truth_of(game: Hunt) -> Debrief { game.debrief() else panic("the hunt is over") }
 
 test "the chosen line, and no other, is highlighted, and runs on a band except over rock" {
-  game = after([:turn(i8(each(0..72))), :plot, :turn(30), :plot, :walk(:south)])
+  game = after(valley, [:turn(i8(each(0..72))), :plot, :turn(30), :plot, :walk(:south)])
   (other, sheet) = (during_hunt(game, chosen: 1), during_hunt(game, chosen: 0))
   expect readback.dots_of(sheet).map(dot => (dot.x, dot.y, dot.cell.ink))
     == readback.dots_of(other).map(dot => (dot.x, dot.y, dot.cell.ink))
@@ -178,7 +155,7 @@ test "an echo hides nothing of another line, whichever is newer or chosen" {
 }
 
 test "with the log open, the antenna doesn't cover a line that's just been plotted" {
-  var game = after([:turn(i8(each(0, 11, 54))), :plot])
+  var game = after(valley, [:turn(i8(each(0, 11, 54))), :plot])
   game.call(0, :echo)
   dots = readback.dots_of(during_hunt(game, chosen: 0))
   expect not dots.is_empty()
@@ -228,7 +205,7 @@ fn unmarked_dots(sheet: Picture, truth: Debrief) -> List<(F64, F64)> {
 
 test "the revealed map has each line where it was plotted" {
   plotted: List<hunt.Action> = [:turn(i8(each(0..72))), :plot]
-  (before, over) = (after(plotted), after(plotted + [:give_up]))
+  (before, over) = (after(valley, plotted), after(valley, plotted + [:give_up]))
   truth = truth_of(over)
   line = unmarked_dots(during_hunt(before), truth)
   expect unmarked_dots(revealed(over, truth, selected: 1), truth) == line
@@ -246,7 +223,10 @@ test "the revealed map has each line where it was plotted" {
 // south.
 fn three_bearings() -> Hunt {
   south = List<hunt.Action>.filled(8, :walk(:south))
-  after([hunt.Action.turn(12), :plot] + south + [:turn(-24), :plot, :turn(25), :plot, :give_up])
+  after(
+    valley,
+    [hunt.Action.turn(12), :plot] + south + [:turn(-24), :plot, :turn(25), :plot, :give_up],
+  )
 }
 
 test "an echo's line and tag are red, a stray's gray and a true one's green, and brightest if chosen" {
@@ -290,10 +270,10 @@ fn brightness(color: tui.Color) -> Int {
 }
 
 test "the revealed map hatches just the ground that the cliffs hide from the beacon" {
-  game = after([:give_up])
+  game = after(valley, [:give_up])
   (woods, beacon) = (game.woods(), sketch.find(valley, 'B'))
   (by_day, shaded) = (
-    readback.cells_of(during_hunt(after([]))),
+    readback.cells_of(during_hunt(after(valley, []))),
     readback.cells_of(revealed(game, truth_of(game), 0)),
   )
   expect shaded.size == 2 * woods.width * woods.height

@@ -3,7 +3,7 @@ import ./dealer
 import ./forest { Forest }
 import ./grid { Tile }
 import ./readback { ScreenDot }
-import ./sketch
+import ./sketch { after }
 
 // The middle of the dial, in dots. It's under the N, and level with the W and the E.
 const hub = (20.0, 30.0)
@@ -11,12 +11,6 @@ const hub = (20.0, 30.0)
 // The beacon is 10 tiles east of the start, and in the second, a cliff silences it.
 const field = "a.........B\n..........."
 const silent = "a....#....B\n.....#....."
-
-fn after(picture: Str, actions: [hunt.Action]) -> Hunt {
-  var game = Hunt(sketch.course_of(picture))
-  for action in actions { game.act(action) }
-  game
-}
 
 fn dots_of(game: Hunt) -> List<ScreenDot> { readback.dots_of(during_hunt(game, 22)) }
 

@@ -19,29 +19,9 @@ pub const escape = "\x1b"
 // In seed 0, this plots an echo at 055° from (26, 9), and then a true line at 285° from (19, 10).
 pub const echo_then_true = "dddDD_ hjhhhhhh aaaaaaaaAA_"
 
-// From a, the short cliff hides the beacon and the long one echoes it.
-pub const valley = """
-  ........######..........
-  ........................
-  ........................
-  ...........#............
-  ...a.......#.......B....
-  ...........#............
-  ........................
-  ........................
-  ........................
-  ........................
-  ........................
-  ........................
-  ........................
-  tttttttttttttttttttttttt
-  tttttttttttttttttttttttt
-  %%%%%%%%%%%%%%%%%%%%%%%%
-  """
-
 pub data Player { state: App, session: ui.Session }
 
-pub fn Player.new(picture: Str = valley, size: (Int, Int) = (80, 24)) -> Player {
+pub fn Player.new(picture: Str = sketch.valley, size: (Int, Int) = (80, 24)) -> Player {
   Player {
     state: App { seed: 1, game: Hunt(sketch.course_of(picture)) },
     session: ui.Session.new(size),

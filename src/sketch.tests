@@ -3,6 +3,28 @@
 import ./dealer
 import ./forest { Forest }
 import ./grid { Tile }
+import ./hunt { Action, Hunt }
+
+// From a, the short cliff hides the beacon and the long one echoes it. Each ground lies both in
+// shadow and in sight.
+pub const valley = """
+  ........######..........
+  ........................
+  ........................
+  ...........#............
+  ...a.......#.......B....
+  ...........#............
+  t%......................
+  ........................
+  ........................
+  ........................
+  ........................
+  ........................
+  ........................
+  tttttttttttttttttttttttt
+  tttttttttttttttttttttttt
+  %%%%%%%%%%%%%%%%%%%%%%%%
+  """
 
 pub fn forest_of(picture: Str) -> Forest {
   rows = picture.lines()
@@ -35,4 +57,11 @@ pub fn course_of(picture: Str, daylight: dealer.Daylight = 3600) -> dealer.Cours
     beacon: find(picture, 'B'),
     daylight,
   }
+}
+
+// A hunt in this forest, after these actions.
+pub fn after(picture: Str, actions: [Action], daylight: dealer.Daylight = 3600) -> Hunt {
+  var game = Hunt(course_of(picture, daylight))
+  for action in actions { game.act(action) }
+  game
 }

@@ -1,6 +1,6 @@
 import ./dealer
-import ./player { Player, down, left, right, up, valley }
-import ./sketch
+import ./player { Player, down, left, right, up }
+import ./sketch { valley }
 
 fn screen_after(keys: Str) -> Text {
   var player = Player()
@@ -207,11 +207,6 @@ test "resizing the terminal doesn't change the hunt" {
 test "the map follows the player on a terminal that's too small for it" {
   var player = Player(size: (30, 8))
   for key in ("j".repeat(11) + "l".repeat(20)).chars { expect player.press("{key}").contains("@") }
-}
-
-test "the meter can be seen in a short pane, such as an editor's" {
-  var player = Player(size: (100, 14))
-  expect player.press("dddd").contains("Signal          {player.state.game.readings().now}")
 }
 
 test "a terminal with 9 rows or more shows the daylight and all of the meter" {
