@@ -8,7 +8,7 @@ fn text_at(screen: Screen, tile: Tile) -> Text {
 }
 
 test "a shared tile has the chosen bearing's tag" {
-  var player = Player.on_seed_zero()
+  var player = Player.on_seed(0)
   for (keys, tag) in [("dddDD_" + "d".repeat(12) + "_qg", "01"), (down, "02"), (up, "01")] {
     _ = player.play(keys)
     expect text_at(player.screen_in(:true_color), Tile { x: 26, y: 9 }) == tag
@@ -16,7 +16,7 @@ test "a shared tile has the chosen bearing's tag" {
 }
 
 test "of four echoing cliffs, only the chosen echo's stands out" {
-  var player = Player.on_seed_zero()
+  var player = Player.on_seed(0)
   depth = each(depths)
   _ = player.play("_" + "dd_".repeat(9) + "qg")
   for (notice, marks) in [

@@ -1,8 +1,6 @@
 // Plays by the keys, and reads "Find now" off the screen.
 import ./player { Player }
-
-// In seed 0, this ends beside the beacon.
-const walk = "hjhhhhhhjhhhjhhkhhkkkhhhhhhhk"
+import ./seed_zero { walk }
 
 // The words of the figure's row, with one blank between them.
 fn figure_row(screen: Str) -> Text? {
@@ -22,7 +20,7 @@ fn expect_a_win(screen: Str, score: Int) {
 }
 
 test "a step lowers the figure, and walking into a cliff doesn't" {
-  var player = Player.on_seed_zero()
+  var player = Player.on_seed(0)
   expect figure(player.play("")) == 955
   expect figure(player.play("l")) == 950
   screen = player.play("l")
@@ -30,14 +28,14 @@ test "a step lowers the figure, and walking into a cliff doesn't" {
 }
 
 test "the figure is the same with the log open" {
-  var player = Player.on_seed_zero()
+  var player = Player.on_seed(0)
   expect figure(player.play("dddDD_")) == 945
   screen = player.play("\t")
   expect screen.contains("▸  1 055°") and figure(screen) == 945
 }
 
 test "a find scores what the figure showed" {
-  var player = Player.on_seed_zero()
+  var player = Player.on_seed(0)
   (keys, clock, score) = each(
     (walk, "1:05:30", 819),
     ("!".repeat(8) + walk, "0:01:30", 500),
@@ -49,7 +47,7 @@ test "a find scores what the figure showed" {
 }
 
 test "searches that fail bring the figure down to 500, and it's gone at nightfall" {
-  var player = Player.on_seed_zero()
+  var player = Player.on_seed(0)
   expect figure(player.play("!")) == 911
   expect figure(player.play("!".repeat(9))) == 511
   expect figure(player.play("!")) == 500
@@ -58,14 +56,14 @@ test "searches that fail bring the figure down to 500, and it's gone at nightfal
 }
 
 test "the figure is gone after giving up, and starts again in the next forest" {
-  var player = Player.on_seed_zero()
+  var player = Player.on_seed(0)
   screen = player.play("dddDD_" + each("", "\t") + "qg")
   expect screen.contains("Score            0") and figure(screen) is none
   expect figure(player.play("n")) == 955
 }
 
 test "the figure doesn't tell a right call from a wrong one, though the final score does" {
-  var player = Player.on_seed_zero()
+  var player = Player.on_seed(0)
   (call, score) = each(("e", 834), ("t", 784), ("u", 809))
   expect figure(player.play("dddDD_" + call)) == 945
   expect figure(player.play("\t")) == 945
@@ -74,7 +72,7 @@ test "the figure doesn't tell a right call from a wrong one, though the final sc
 }
 
 test "at 40 by 9, the figure gives way to the meter and the chosen entry" {
-  var player = Player.on_seed_zero()
+  var player = Player.on_seed(0)
   _ = player.play("dddDD_")
   player.session.resize((40, 9))
   screen = player.play("")
@@ -109,7 +107,7 @@ test "with 24 rows, the whole legend still shows, and the log lists six entries"
 }
 
 test "while a call counts, the figure says so wherever it shows, whichever the call is" {
-  var player = Player.on_seed_zero()
+  var player = Player.on_seed(0)
   expect figure_row(player.play("dddDD_")) == "Find now 945"
   expect figure_row(player.play(each("t", "e"))) == "Find 945 ± calls"
   expect figure_row(player.play(each("", "\t"))) == "Find 945 ± calls"
@@ -119,7 +117,7 @@ test "while a call counts, the figure says so wherever it shows, whichever the c
 }
 
 test "the words stay up to the find, and a call with the meter pinned doesn't bring them" {
-  var player = Player.on_seed_zero()
+  var player = Player.on_seed(0)
   (keys, row, score) = each(
     ("dddDD_t" + walk, "Find 809 ± calls", 784),
     ("dddDD_e" + walk, "Find 809 ± calls", 834),
@@ -138,7 +136,7 @@ type Stop {
 type Stops = List<Stop> where it.size <= 4
 
 test "a find scores just the figure, unless the screen warned of calls that count" (stops: Stops) {
-  var player = Player.on_seed_zero(), keys = "", rest = walk[..]
+  var player = Player.on_seed(0), keys = "", rest = walk[..]
   for stop in stops {
     stretch = rest.first_bytes(stop.steps)
     keys += stretch + "d".repeat(stop.turns) + "_" + ["t", "e", "u"][stop.call]

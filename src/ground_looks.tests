@@ -4,6 +4,7 @@ import ./grid { Tile }
 import ./map_view { Terrain }
 import ./player { Outing, Player }
 import ./readback { Look, Screen, depths }
+import ./seed_zero { to_the_clearing }
 
 // The legend is at the foot of the panel, while the log is shut.
 fn legend_background(screen: Screen, terrain: Terrain) -> Color {
@@ -24,8 +25,8 @@ fn shows_a_peak(look: Look) -> Bool {
 const cliff = Tile { x: 22, y: 9 }
 
 test "with 16 colors, my trail at dusk is still trees, and the cliff beside it has its peaks" {
-  var player = Player.on_seed_zero()
-  expect player.play("hjhhhhhh !!!!!!!").contains("Daylight   0:26:30")
+  var player = Player.on_seed(0)
+  expect player.play(to_the_clearing + "!!!!!!!").contains("Daylight   0:26:30")
   screen = player.screen_in(:ansi16)
   trees = legend_background(screen, :trees)
   expect trees != legend_background(screen, :cliff)
@@ -34,8 +35,8 @@ test "with 16 colors, my trail at dusk is still trees, and the cliff beside it h
 }
 
 test "with 16 colors, each ground has the legend's background until the last minutes" {
-  var player = Player.on_seed_zero()
-  _ = player.play("hjhhhhhh")
+  var player = Player.on_seed(0)
+  _ = player.play(to_the_clearing)
   tiles = [Tile { x: 1, y: 1 }, Tile { x: 10, y: 7 }, Tile { x: 7, y: 4 }, cliff]
   for _ in 0..10 {
     _ = player.play("!")
@@ -52,7 +53,7 @@ test "with 16 colors, each ground has the legend's background until the last min
 }
 
 test "with 16 colors, a line at dusk shows in every cell, and so do the nine rocks under it" {
-  var player = Player.on_seed_zero()
+  var player = Player.on_seed(0)
   expect player.play("aaaaaa_ !!!!!!!!!!").contains("Daylight   0:08:00")
   rock = legend_background(player.screen_in(:ansi16), :cliff)
   call = each("", "t", "e")
@@ -108,7 +109,7 @@ fn expect_ground_as_in_legend(edit player: Player, legend: [Color]) {
 
 // With the log shut, with it open, and after giving up.
 fn expect_ground_as_in_legend_throughout(edit player: Player) {
-  var at_dawn = Player.on_seed_zero()
+  var at_dawn = Player.on_seed(0)
   first_screen = at_dawn.screen_in(:ansi16)
   legend = Terrain.all.map(terrain => legend_background(first_screen, terrain))
   expect_ground_as_in_legend(edit player, legend)
@@ -146,14 +147,14 @@ test "with 16 colors, that's so for a trail on every ground, at every time of da
 }
 
 test "with 16 colors, the tag of an echo or a stray doesn't give its ground the cliffs' gray" {
-  var player = Player.on_seed_zero()
+  var player = Player.on_seed(0)
   _ = player.play(each("dddDD_e", "_") + "hj")
   expect_ground_as_in_legend_throughout(edit player)
 }
 
 test "with any colors and at any time of day, only the cliffs show peaks, and they all do" {
-  var player = Player.on_seed_zero()
-  _ = player.play("hjhhhhhh" + "!".repeat(each(0..=10)))
+  var player = Player.on_seed(0)
+  _ = player.play(to_the_clearing + "!".repeat(each(0..=10)))
   screen = player.screen_in(each(depths))
   woods = player.state.game.woods()
   for tile in woods.tiles() {

@@ -36,7 +36,7 @@ test "at 72 by 24, no word is left on a row of its own in mid-sentence" {
 }
 
 test "the help says that a badly aimed line is a stray, as one with a signal of 26 can be" {
-  var player = Player.on_seed_zero()
+  var player = Player.on_seed(0)
   expect player.play("_").contains("Signal          26")
   expect player.play("qg").contains("1 000° stray")
   expect help_rows(player.press("?")).join(" ").contains("stray, a line that's badly aimed or")

@@ -3,6 +3,7 @@ import colors
 import ./grid { Tile }
 import ./player { Outing, Player }
 import ./readback { Look, Screen, depths }
+import ./seed_zero { to_the_clearing }
 
 // Whether a cell has the same backdrop as the cliffs that nothing is drawn on.
 fn looks_like_rock(look: Look, screen: Screen) -> Bool {
@@ -12,7 +13,7 @@ fn looks_like_rock(look: Look, screen: Screen) -> Bool {
 }
 
 test "the chosen line shows the nine rocks that it crosses, however it's called" {
-  var player = Player.on_seed_zero()
+  var player = Player.on_seed(0)
   _ = player.play("aaaaaa_\t" + each("", "t", "e") + each("", "qg"))
   screen = player.screen_in(each(depths))
   for x in 0..26 {
@@ -46,19 +47,19 @@ test "on every map, a line shows everywhere, and only rock looks like rock under
 }
 
 test "at dusk, the trail under a line or the antenna doesn't pass for rock" {
-  var player = Player.on_seed_zero()
-  _ = player.play("hjhhhhhhh dddddd" + each("_", "") + "!".repeat(each(5..=9)))
+  var player = Player.on_seed(0)
+  _ = player.play(to_the_clearing + "h dddddd" + each("_", "") + "!".repeat(each(5..=9)))
   expect_plain_crossings(edit player)
 }
 
 test "the gray line of an echo or a stray doesn't vanish on gray rock" {
-  var player = Player.on_seed_zero()
+  var player = Player.on_seed(0)
   _ = player.play("aaaaaa_" + each("e", "e\t", "qg", "dddddddd_qg"))
   expect_plain_crossings(edit player)
 }
 
 test "every cell of the chosen line stands out, even if it runs only over rock" {
-  var player = Player.on_seed_zero()
+  var player = Player.on_seed(0)
   depth = each(depths)
 
   // The antenna is turned away, so that it covers none of the line.
@@ -92,20 +93,20 @@ fn expect_a_look_for_each_call(edit player: Player, depth: colors.ColorSupport) 
 }
 
 test "with no color, a line that's called true differs from an uncalled one and from an echo" {
-  var player = Player.on_seed_zero()
+  var player = Player.on_seed(0)
   _ = player.play("dddDD_")
   expect_a_look_for_each_call(edit player, :no_color)
 }
 
 test "with any colors, each call has its own look at every heading, chosen or not" {
-  var player = Player.on_seed_zero()
+  var player = Player.on_seed(0)
   player.state.act(:turn(i8(each(0..72))))
   _ = player.play("_" + each("", "\t"))
   for depth in depths { expect_a_look_for_each_call(edit player, depth) }
 }
 
 test "with no color, a true line is thicker, but keeps every dot and enters no other cell" {
-  var player = Player.on_seed_zero()
+  var player = Player.on_seed(0)
   player.state.act(:turn(i8(each(0..72))))
   _ = player.play("_\t")
   thin = player.screen_in(:no_color)

@@ -1,26 +1,27 @@
 // Keeps a log and makes calls by the keys, and reads the results off the screen.
 import ./logbook { Call }
 import ./player { Player, down, escape, left, right, up }
+import ./seed_zero { on_to_the_beacon, to_the_clearing, walk }
 
 fn expect_all(screen: Str, texts: [Str]) {
   for text in texts { expect screen.contains(text) }
 }
 
 // Two bearings, of which the first is an echo and the second is true, and their right calls.
-const two_bearings = "dddDD_e dd hjhhhhhh aaaaaaaaaaAA_t"
+const two_bearings = "dddDD_e dd" + to_the_clearing + "aaaaaaaaaaAA_t"
 
-// From the start, this ends a few tiles short of the beacon.
-const long_walk = "hjhhhhhh jhhhjhhkhhkkk"
+// This stops a few tiles short of the beacon.
+const most_of_the_walk = walk[..21]
 
 test "with no bearings, the log stays shut and says why" {
-  var player = Player.on_seed_zero()
+  var player = Player.on_seed(0)
   expect_all(player.play("\t"), ["The log is empty", "Daylight   1:30:00", "Antenna"])
   expect_all(player.play("e"), ["no bearing to call", "Daylight   1:30:00", "Antenna"])
-  expect player.state.game == Player.on_seed_zero().state.game
+  expect player.state.game == Player.on_seed(0).state.game
 }
 
 test "while the log is open, no key walks, turns, plots or searches" {
-  var player = Player.on_seed_zero()
+  var player = Player.on_seed(0)
   expect_all(player.play("dddDD_\t"), [
     "▸  1 055° none  46",
     "Under trees",
@@ -35,7 +36,7 @@ test "while the log is open, no key walks, turns, plots or searches" {
 }
 
 test "the log opens on the newest bearing, and the choice wraps round" {
-  var player = Player.on_seed_zero()
+  var player = Player.on_seed(0)
   newest = ["▸  2 285° true  71", "In a clearing", "Daylight   1:17:20"]
   expect_all(player.play(two_bearings + "\t"), newest)
 
@@ -80,9 +81,10 @@ fn marked(screen: Str) -> List<Int> {
 }
 
 test "a repeat doesn't count, unless the call that it repeats is taken back" {
-  var player = Player.on_seed_zero()
-  expect player.play("hjhhhhhhjhhh dddD_e jhhkh dD_e").contains("count: it repeats bearing 1.")
-  screen = player.play("h_e \tk")
+  var player = Player.on_seed(0)
+  _ = player.play(walk[..12] + "dddD_e")
+  expect player.play(walk[12..17] + "dD_e").contains("count: it repeats bearing 1.")
+  screen = player.play(walk[17..18] + "_e \tk")
   expect marked(screen) == [2] and screen.contains("× repeats no. 1")
 
   var repeats: List<Int> = [2]
@@ -99,24 +101,21 @@ test "a repeat doesn't count, unless the call that it repeats is taken back" {
 }
 
 test "a call with the meter pinned doesn't count, and the shortest window says why" {
-  var player = Player.on_seed_zero()
-  expect player.play(long_walk + "hhhhhhhk_t").contains("count: the meter was pinned.")
+  var player = Player.on_seed(0)
+  expect player.play(walk + "_t").contains("count: the meter was pinned.")
   player.session.resize(each((80, 24), (40, 9)))
   expect_all(player.play("\t"), ["▸  1 000° true 100 ×", "× meter was pinned"])
   expect marked(player.play("u")).is_empty()
 }
 
-// After the first two bearings, this walks to the beacon and finds it.
-const to_the_find = "jhhhjhhkhhkkk hhhhhhhk!"
-
 test "right calls add to a win, wrong ones take away, and none can be changed afterward" {
-  var player = Player.on_seed_zero()
+  var player = Player.on_seed(0)
   (changes, score, calls, tally) = each(
     ("", 840, "+50", "2 of 2 right"),
     ("ekt", 740, "-50", "0 of 2 right"),
     ("uku", 790, " +0", "0 of 0 right"),
   )
-  screen = player.play(two_bearings + "\t{changes}\t" + to_the_find)
+  screen = player.play(two_bearings + "\t{changes}\t" + on_to_the_beacon + "!")
   expect_all(screen, ["BEACON FOUND!", "Score          {score}", "Daylight   0:52:20", tally])
   expect_all(screen, ["the find     500", "daylight    +290", "calls        {calls}"])
 
@@ -125,7 +124,7 @@ test "right calls add to a win, wrong ones take away, and none can be changed af
 }
 
 test "giving up scores 0 whatever was called, and the next hunt starts with its log shut" {
-  var player = Player.on_seed_zero()
+  var player = Player.on_seed(0)
   screen = player.play(two_bearings + "\tqg")
   expect_all(screen, ["YOU GAVE UP", "Score            0", "2 of 2 right"])
   expect panel_of(screen).contains("▸ 1 055° echo echo right 2 285° true true right")
@@ -135,22 +134,22 @@ test "giving up scores 0 whatever was called, and the next hunt starts with its 
 }
 
 test "a call on a stray is wrong, and one with the meter pinned earns nothing" {
-  var player = Player.on_seed_zero()
-  screen = player.play("_e" + long_walk + "hhhhhhhk_t!")
+  var player = Player.on_seed(0)
+  screen = player.play("_e" + walk + "_t!")
   expect_all(screen, ["Score          783", "daylight    +308", "calls        -25", "0 of 1 right"])
   expect panel_of(screen).contains("1 000° stray echo wrong 2 000° true true not counted")
 }
 
 test "wrong calls cost 200 at most" {
-  var player = Player.on_seed_zero()
-  screen = player.play("_tdd".repeat(9) + long_walk + "hhhhhhhk!")
+  var player = Player.on_seed(0)
+  screen = player.play("_tdd".repeat(9) + walk + "!")
   expect_all(screen, ["Score          552", "daylight    +252", "calls       -200", "0 of 9 right"])
 }
 
 test "afterward, the score and each call's mark can be seen down to 9 rows" {
-  var player = Player.on_seed_zero()
-  (ending, score) = each(("hhhhhhhk!", "552"), ("qg", "Score 0"))
-  _ = player.play("_tdd".repeat(9) + long_walk + ending)
+  var player = Player.on_seed(0)
+  (ending, score) = each((walk + "!", "552"), (most_of_the_walk + "qg", "Score 0"))
+  _ = player.play("_tdd".repeat(9) + ending)
   player.session.resize((80, each(9..=24)))
   var seen = Set<Int>()
   for _ in 0..9 {
@@ -182,8 +181,8 @@ test "help and leaving work with the log open, and Esc shuts only the dialog" {
 }
 
 test "in a small window, each entry and its tile show when it's chosen" {
-  var player = Player.on_seed_zero()
-  _ = player.play("_dd".repeat(9) + long_walk)
+  var player = Player.on_seed(0)
+  _ = player.play("_dd".repeat(9) + most_of_the_walk)
   player.session.resize((40, each(9, 10, 18, 19)))
   _ = player.press("\t")
   for index in 0..9 {

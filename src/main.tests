@@ -5,6 +5,7 @@ import unix { FakeTerminal }
 import extra/tui
 import ./grid { Tile }
 import ./readback { Screen }
+import ./seed_zero { to_the_clearing }
 
 with Env = FakeEnv.new(),
   Log = FakeLog.new(),
@@ -34,7 +35,7 @@ test "with TERM=xterm, the map is drawn for 16 colors" {
   run_as_written()
   Env.arguments = ["--seed", "0"]
   Env.vars["TERM"] = "xterm"
-  Stdin.after(1s, " hjhhhhhh" + "\r".repeat(7))
+  Stdin.after(1s, " " + to_the_clearing + "\r".repeat(7))
   Stdin.after(2s, "\x03")
   _ = main()
 

@@ -16,9 +16,6 @@ pub const right = "\x1b[C"
 pub const left = "\x1b[D"
 pub const escape = "\x1b"
 
-// In seed 0, this plots an echo at 055° from (26, 9), and then a true line at 285° from (19, 10).
-pub const echo_then_true = "dddDD_ hjhhhhhh aaaaaaaaAA_"
-
 pub data Player { state: App, session: ui.Session }
 
 pub fn Player.new(picture: Str = sketch.valley, size: (Int, Int) = (80, 24)) -> Player {
@@ -32,8 +29,6 @@ pub fn Player.new(picture: Str = sketch.valley, size: (Int, Int) = (80, 24)) -> 
 pub fn Player.on_seed(seed: app.Seed) -> Player {
   Player { state: App(seed, view.extent_for(80, 24)), session: ui.Session.new((80, 24)) }
 }
-
-pub fn Player.on_seed_zero() -> Player { Player.on_seed(0) }
 
 // A hunt for a test to generate. It begins with searches, which bring on the dusk.
 pub data Outing { seed: u8, searches: Few, legs: List<Leg> } where 1 <= legs.size <= 5

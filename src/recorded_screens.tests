@@ -4,21 +4,22 @@
 import codec
 import colors { ColorSupport }
 import sha256
-import ./player { Player, echo_then_true }
+import ./player { Player }
+import ./seed_zero { echo_then_true, on_to_the_beacon, to_the_clearing }
 
 // Each is a hunt in seed 0, with a screen after each group of keys.
 const hunts: List<List<Text>> = [
   [echo_then_true, "qg"],
-  [echo_then_true, "jhhhjhhkhhkkkhhhhhhhk!"],
+  [echo_then_true, on_to_the_beacon + "!"],
   ["_", echo_then_true, "qg", "j", "j"],
-  ["hjhhhhhh"] + List<Text>.filled(10, "!"),
+  [to_the_clearing] + List<Text>.filled(10, "!"),
   ["aaaaaa_ !!!!!!!!!!", "t", "e", "\t", "t", "u"],
 ]
 
 fn digest_of_screens(depth: ColorSupport) -> Text {
   var seen = ""
   for hunt in hunts {
-    var player = Player.on_seed_zero()
+    var player = Player.on_seed(0)
     for keys in hunt {
       _ = player.play(keys)
       seen.add("{player.screen_in(depth)}")

@@ -12,7 +12,7 @@ fn samples_of_shadow(screen: Screen) -> List<Look> {
 }
 
 test "each ground has the legend's look in shadow, and not in sight of the beacon" {
-  var player = Player.on_seed_zero()
+  var player = Player.on_seed(0)
   _ = player.play("qg")
   screen = player.screen_in(each(depths))
   samples = samples_of_shadow(screen)

@@ -5,8 +5,9 @@ import ./grid { Point, Tile }
 import ./hunt { Debrief }
 import ./map_view { Terrain }
 import ./picture { Dot }
-import ./player { Outing, Player, down, echo_then_true }
+import ./player { Outing, Player, down }
 import ./readback { Look, Screen, depths }
+import ./seed_zero { echo_then_true, on_to_the_beacon, to_the_clearing }
 
 fn expect_every_dot_to_show(player: Player, screen: Screen) {
   for tile in player.state.game.woods().tiles() {
@@ -21,8 +22,8 @@ fn line_at(screen: Screen, tile: Tile) -> Look {
 }
 
 test "with 16 colors, a true line that isn't chosen shows over the trees" {
-  (ending, result) = each(("qg", "YOU GAVE UP"), ("jhhhjhhkhhkkkhhhhhhhk!", "Score          794"))
-  var player = Player.on_seed_zero()
+  (ending, result) = each(("qg", "YOU GAVE UP"), (on_to_the_beacon + "!", "Score          794"))
+  var player = Player.on_seed(0)
   text = player.play(echo_then_true + ending)
   expect text.contains(result) and text.contains("Bearing 1 was an echo")
 
@@ -36,7 +37,7 @@ test "with 16 colors, a true line that isn't chosen shows over the trees" {
 }
 
 test "with 16 colors, a stray, an echo and a true line all show, and change when they're chosen" {
-  var player = Player.on_seed_zero(), seen = List<Style>()
+  var player = Player.on_seed(0), seen = List<Style>()
   _ = player.play("_" + echo_then_true + "qg")
   for notice in ["Bearing 3 was true", "Bearing 1 was a stray", "Bearing 2 was an echo"] {
     expect player.press(down).contains(notice)
@@ -152,7 +153,7 @@ test "in color, every verdict shows, chosen or not, on rock and each ground, in 
   depth = each(depths_in_color)
   for seed in [0, 2] {
     var player = Player.on_seed(seed)
-    _ = player.play("dd_".repeat(12) + "hjhhhhhh" + "dd_".repeat(12) + "qg")
+    _ = player.play("dd_".repeat(12) + to_the_clearing + "dd_".repeat(12) + "qg")
     all += strokes(edit player, depth)
   }
 
