@@ -1,17 +1,13 @@
 // How the revealed map picks out the bearing that's chosen.
 import ./grid { Tile }
 import ./player { Outing, Player, down, up }
-import ./readback { Screen, depths }
-
-fn text_at(screen: Screen, tile: Tile) -> Text {
-  screen.at(tile).map(look => "{look.glyph}").join("")
-}
+import ./readback { depths }
 
 test "a shared tile has the chosen bearing's tag" {
   var player = Player.on_seed(0)
   for (keys, tag) in [("dddDD_" + "d".repeat(12) + "_qg", "01"), (down, "02"), (up, "01")] {
     _ = player.play(keys)
-    expect text_at(player.screen_in(:true_color), Tile { x: 26, y: 9 }) == tag
+    expect player.screen_in(:true_color).text_at(Tile { x: 26, y: 9 }) == tag
   }
 }
 
@@ -27,7 +23,7 @@ test "of four echoing cliffs, only the chosen echo's stands out" {
     expect player.press("").contains(notice)
     screen = player.screen_in(depth)
     cliffs = [(28, 6), (28, 8), (25, 14), (29, 14)]
-    expect cliffs.map(((x, y)) => text_at(screen, Tile { x, y })).join(" ") == marks
+    expect cliffs.map(((x, y)) => screen.text_at(Tile { x, y })).join(" ") == marks
     _ = player.press(down)
   }
 }
@@ -55,11 +51,11 @@ test "whichever bearing is chosen, its tag shows, and no cliff stands out but it
       (review.selected + 1).zero_pad(2)
     }
 
-    expect text_at(screen, chosen.bearing.from) == tag
+    expect screen.text_at(chosen.bearing.from) == tag
     for verdict in review.truth.verdicts {
       some(:echo(face)) = verdict.source else continue
       is_its_own = chosen.source is some(:echo(own)) and own.rock == face.rock
-      expect text_at(screen, face.rock) == if is_its_own { "»«" } else { "))" }
+      expect screen.text_at(face.rock) == if is_its_own { "»«" } else { "))" }
     }
   }
 }

@@ -1,5 +1,5 @@
 import ./dealer
-import ./readback { ScreenCell, ScreenDot }
+import ./readback { Screen, ScreenDot, tile_at }
 import ./sketch { after, valley }
 
 // A tile is 4 dots square.
@@ -8,7 +8,7 @@ fn middle_of(tile: Tile) -> (F64, F64) { (F64(4 * tile.x + 2), F64(4 * tile.y + 
 // Each dot is measured from the middle of `origin`.
 fn dots_on(sheet: Picture, origin: Tile) -> List<(F64, F64)> {
   (x, y) = middle_of(origin)
-  readback.dots_of(sheet).map(dot => (dot.x - x, dot.y - y))
+  Screen.of(sheet).dots().map(dot => (dot.x - x, dot.y - y))
 }
 
 fn hunt_from(start: Tile) -> Hunt {
@@ -67,37 +67,35 @@ test "the arrow beside the player is the one that's nearest to the antenna's hea
   )
   var game = hunt_from(Tile { x: 12, y: 8 })
   game.act(:turn(i8(notches)))
-  expect glyphs_at(during_hunt(game), game.position) == ['@', glyph]
+  expect Screen.of(during_hunt(game)).text_at(game.position) == "@{glyph}"
 }
 
 expect [0, 98, 99, 100].map(index => number_tag(index)) == ["01", "99", "00", "01"]
-
-fn tile_of(cell: ScreenCell) -> Tile { Tile { x: cell.column / 2, y: cell.row } }
-
-fn glyphs_at(sheet: Picture, tile: Tile) -> List<Char> {
-  readback.cells_of(sheet).filter(cell => tile_of(cell) == tile).map(cell => cell.glyph)
-}
 
 fn truth_of(game: Hunt) -> Debrief { game.debrief() else panic("the hunt is over") }
 
 test "the chosen line, and no other, is highlighted, and runs on a band except over rock" {
   game = after(valley, [:turn(i8(each(0..72))), :plot, :turn(30), :plot, :walk(:south)])
   (other, sheet) = (during_hunt(game, chosen: 1), during_hunt(game, chosen: 0))
-  expect readback.dots_of(sheet).map(dot => (dot.x, dot.y, dot.cell.ink))
-    == readback.dots_of(other).map(dot => (dot.x, dot.y, dot.cell.ink))
+  expect Screen.of(sheet).dots().map(dot => (dot.x, dot.y, dot.ink))
+    == Screen.of(other).dots().map(dot => (dot.x, dot.y, dot.ink))
 
   bearing = game.bearings[0]
-  line = readback.dots_of(sheet)
+  line = Screen.of(sheet)
+    .dots()
     .filter(dot => dot.is_on_ray(middle_of(bearing.from), bearing.heading))
-    .map(dot => dot.cell)
-  for cell in readback.cells_of(sheet) {
-    is_rock = game.woods().rocks.has(tile_of(cell))
-    expect (cell.paper == palette.violet.color()) == (line.has(cell) and not is_rock)
-    expect sheet.cell(cell.column, cell.row)?.is_highlighted == line.has(cell)
+    .map(dot => (dot.column, dot.row))
+  for row, looks in Screen.of(sheet).rows {
+    for column, look in looks {
+      (is_on_line, is_rock) =
+        (line.has((column, row)), game.woods().rocks.has(tile_at(column, row)))
+      expect (look.paper() == palette.violet.color()) == (is_on_line and not is_rock)
+      expect sheet.cell(column, row)?.is_highlighted == is_on_line
+    }
   }
 
   expect line.size >= 8
-  expect glyphs_at(sheet, bearing.from) == ['0', '1']
+  expect Screen.of(sheet).text_at(bearing.from) == "01"
 }
 
 // A hunt with a bearing from the middle of the map for each of these turns and calls. The player
@@ -117,7 +115,7 @@ fn with_calls(plots: [(Int, Call?)]) -> Hunt {
 }
 
 fn line_dots(sheet: Picture) -> List<ScreenDot> {
-  readback.dots_of(sheet).filter(dot => dot.cell.column >= 2)
+  Screen.of(sheet).dots().filter(dot => dot.column >= 2)
 }
 
 fn places(dots: [ScreenDot]) -> List<(F64, F64)> { dots.map(dot => (dot.x, dot.y)) }
@@ -127,9 +125,9 @@ test "a line's color shows its call, and only an echo's is faint and broken" {
   [uncalled, direct, echo] = [none, some(Call.direct), some(Call.echo)].map(
     call => line_dots(during_hunt(with_calls([(notches, call)]), chosen))
   ) else panic("there are three")
-  expect uncalled.all(dot => dot.cell.ink == palette.amber.color())
-  expect direct.all(dot => dot.cell.ink == palette.sky.color())
-  expect echo.all(dot => dot.cell.ink == palette.ash.color())
+  expect uncalled.all(dot => dot.ink == palette.amber.color())
+  expect direct.all(dot => dot.ink == palette.sky.color())
+  expect echo.all(dot => dot.ink == palette.ash.color())
 
   expect places(direct) == places(uncalled)
   expect places(echo).all(place => places(uncalled).has(place))
@@ -150,25 +148,25 @@ test "an echo hides nothing of another line, whichever is newer or chosen" {
   game = with_calls(each([(7, call), (apart, :echo)], [(7 + apart, :echo), (-apart, call)]))
   both = line_dots(during_hunt(game, each(none, some(Size(0)), some(Size(1)))))
   expect alone.all(
-    dot => both.any(other => (other.x, other.y, other.cell.ink) == (dot.x, dot.y, dot.cell.ink))
+    dot => both.any(other => (other.x, other.y, other.ink) == (dot.x, dot.y, dot.ink))
   )
 }
 
 test "with the log open, the antenna doesn't cover a line that's just been plotted" {
   var game = after(valley, [:turn(i8(each(0, 11, 54))), :plot])
   game.call(0, :echo)
-  dots = readback.dots_of(during_hunt(game, chosen: 0))
+  dots = Screen.of(during_hunt(game, chosen: 0)).dots()
   expect not dots.is_empty()
   for dot in dots {
-    ink = if game.woods().rocks.has(tile_of(dot.cell)) { Terrain.cliff.ink } else { palette.ash }
-    expect dot.cell.ink == ink.color()
+    ink = if game.woods().rocks.has(dot.tile()) { Terrain.cliff.ink } else { palette.ash }
+    expect dot.ink == ink.color()
   }
 }
 
 test "an echo's tag covers another on its tile only while it's chosen" {
   game = with_calls([(0, none), (9, :echo)])
-  expect glyphs_at(during_hunt(game), game.bearings[0].from) == ['0', '1']
-  expect glyphs_at(during_hunt(game, chosen: 1), game.bearings[0].from) == ['0', '2']
+  expect Screen.of(during_hunt(game)).text_at(game.bearings[0].from) == "01"
+  expect Screen.of(during_hunt(game, chosen: 1)).text_at(game.bearings[0].from) == "02"
 }
 
 test "two echoes along one line leave the same gaps" {
@@ -192,9 +190,10 @@ test "the revealed map is the same whatever was called" {
 
 // The dots that aren't under the beacon or an echoing cliff, which are only marked afterward.
 fn unmarked_dots(sheet: Picture, truth: Debrief) -> List<(F64, F64)> {
-  readback.dots_of(sheet)
+  Screen.of(sheet)
+    .dots()
     .filter(dot => {
-      tile = tile_of(dot.cell)
+      tile = dot.tile()
       tile != truth.beacon
         and not truth.verdicts.any(
           verdict => verdict.source is some(:echo(face)) and face.rock == tile
@@ -232,23 +231,19 @@ fn three_bearings() -> Hunt {
 test "an echo's line and tag are red, a stray's gray and a true one's green, and brightest if chosen" {
   (game, selected) = (three_bearings(), each(0..3))
   sheet = revealed(game, truth_of(game), selected)
-  dots = readback.dots_of(sheet)
+  dots = Screen.of(sheet).dots()
   for index, color in [palette.red, palette.muted, palette.green] {
     bearing = game.bearings[index]
     line = dots.filter(dot => dot.is_on_ray(middle_of(bearing.from), bearing.heading))
     ink = if index == selected { color } else { color.blend(palette.night, 30) }
-    expect line.size >= 10 and line.all(dot => dot.cell.ink == ink.color())
+    expect line.size >= 10 and line.all(dot => dot.ink == ink.color())
   }
 
   // The last two share a tile, which shows the later one unless the earlier is chosen.
-  cells = readback.cells_of(sheet)
   shared = if selected == 1 { (1, '2', palette.muted) } else { (2, '3', palette.green) }
   for (index, glyph, color) in [(0, '1', palette.red), shared] {
-    expect cells.any(
-      cell => tile_of(cell) == game.bearings[index].from
-        and cell.glyph == glyph
-        and cell.paper == color.color()
-    )
+    tag = Screen.of(sheet).at(game.bearings[index].from)
+    expect tag.any(look => look.glyph == glyph and look.paper() == color.color())
   }
 }
 
@@ -257,11 +252,11 @@ test "the beacon and the echoing cliff are marked, and only a chosen echo is tra
   truth = truth_of(game)
   sheet = revealed(game, truth, selected)
   some(:echo(face)) = truth.verdicts[0].source else panic("the first is an echo")
-  marked = readback.cells_of(sheet).filter(cell => cell.glyph is '◆' | ')' | '»' | '«')
+  marked = Screen.of(sheet).glyphs_where(look => look.glyph is '◆' | ')' | '»' | '«')
   (left, right) = if selected == 0 { ('»', '«') } else { (')', ')') }
-  expect marked.map(cell => (tile_of(cell), cell.glyph))
+  expect marked.map(((glyph, column, row)) => (tile_at(column, row), glyph))
     == [(face.rock, left), (face.rock, right), (truth.beacon, '◆'), (truth.beacon, '◆')]
-  expect readback.dots_of(sheet).any(dot => dot.cell.ink == palette.pink.color()) == (selected == 0)
+  expect Screen.of(sheet).dots().any(dot => dot.ink == palette.pink.color()) == (selected == 0)
 }
 
 fn brightness(color: tui.Color) -> Int {
@@ -272,18 +267,17 @@ fn brightness(color: tui.Color) -> Int {
 test "the revealed map hatches just the ground that the cliffs hide from the beacon" {
   game = after(valley, [:give_up])
   (woods, beacon) = (game.woods(), sketch.find(valley, 'B'))
-  (by_day, shaded) = (
-    readback.cells_of(during_hunt(after(valley, []))),
-    readback.cells_of(revealed(game, truth_of(game), 0)),
-  )
-  expect shaded.size == 2 * woods.width * woods.height
-  for index, cell in shaded {
-    tile = tile_of(cell)
+  by_day = Screen.of(during_hunt(after(valley, [])))
+  shaded = Screen.of(revealed(game, truth_of(game), 0))
+  expect shaded.rows.map(looks => looks.size) == List.filled(woods.height, 2 * woods.width)
+  for tile in woods.tiles() {
     if tile == beacon or tile == game.position { continue }
-    if woods.is_walkable(tile) and not woods.is_clear(beacon.center(), tile.center()) {
-      expect cell.paper != by_day[index].paper and shaded[index / 2 * 2 + 1].glyph == '░'
-    } else {
-      expect cell.paper == by_day[index].paper and cell.glyph != '░'
+    for half, look in shaded.at(tile) {
+      if woods.is_walkable(tile) and not woods.is_clear(beacon.center(), tile.center()) {
+        expect look.paper() != by_day.at(tile)[half].paper() and shaded.at(tile)[1].glyph == '░'
+      } else {
+        expect look.paper() == by_day.at(tile)[half].paper() and look.glyph != '░'
+      }
     }
   }
 }
@@ -302,7 +296,7 @@ fn expect_a_trace(rock: Tile, beacon: Tile) {
   (from, middle) = (middle_of(beacon), middle_of(rock))
   (right, up) = (middle.0 + 2.0 - from.0, from.1 - middle.1)
   (degrees, length) = (right.atan2(up).to_degrees(), right.hypot(up))
-  dots = readback.dots_of(revealed(game, truth, selected: 0))
+  dots = Screen.of(revealed(game, truth, selected: 0)).dots()
   for dot in dots.filter(dot => not dot.is_on_ray(middle_of(start), 350)) {
     (along, aside) = dot.against_line(from, degrees)
     expect aside <= 0.501 and 0.0 < along < length

@@ -2,7 +2,7 @@ import extra/tui
 import ./dealer
 import ./forest { Forest }
 import ./grid { Tile }
-import ./readback { ScreenDot }
+import ./readback { Screen, ScreenDot }
 import ./sketch { after }
 
 // The middle of the dial, in dots. It's under the N, and level with the W and the E.
@@ -12,7 +12,7 @@ const hub = (20.0, 30.0)
 const field = "a.........B\n..........."
 const silent = "a....#....B\n.....#....."
 
-fn dots_of(game: Hunt) -> List<ScreenDot> { readback.dots_of(during_hunt(game, 22)) }
+fn dots_of(game: Hunt) -> List<ScreenDot> { Screen.of(during_hunt(game, 22)).dots() }
 
 fn places_of(game: Hunt) -> List<(F64, F64)> { dots_of(game).map(dot => (dot.x, dot.y)) }
 
@@ -38,7 +38,7 @@ fn expect_a_true_dial(game: Hunt) {
   dots = dots_of(game)
   expect dots.all(dot => rim.has((dot.x, dot.y)) or is_explained(dot, game))
 
-  needle = dots.filter(dot => dot.cell.ink == palette.white.color())
+  needle = dots.filter(dot => dot.ink == palette.white.color())
   expect reaches_along(needle, game.heading).count(reach => reach > 11.0) >= 4
 
   for (heading, level) in game.readings().swept {
@@ -50,9 +50,9 @@ fn expect_a_true_dial(game: Hunt) {
 }
 
 test "the dial is labeled with north up and east to the right" {
-  labels = readback.cells_of(during_hunt(after(field, []), 22))
-    .filter(cell => cell.row is 2..=11 and cell.glyph is 'A'..='Z')
-    .map(cell => (cell.glyph, cell.column, cell.row))
+  labels = Screen.of(during_hunt(after(field, []), 22))
+    .glyphs_where(look => look.glyph is 'A'..='Z')
+    .filter(((_, _, row)) => row is 2..=11)
   expect labels == [('N', 10, 2), ('W', 0, 7), ('E', 19, 7)]
 }
 
@@ -73,7 +73,7 @@ test "after a full sweep, each spoke is as long as its reading, and the lobe poi
   game = after(picture, List<hunt.Action>.filled(24, :turn(3)))
   expect_a_true_dial(game)
 
-  spokes = dots_of(game).filter(dot => dot.cell.ink == palette.green.color())
+  spokes = dots_of(game).filter(dot => dot.ink == palette.green.color())
   tip = spokes.max_by(dot => (dot.x - hub.0).hypot(dot.y - hub.1)) else panic("there's a signal")
   expect tip.is_on_ray(hub, toward_beacon)
 }
@@ -98,9 +98,9 @@ test "a strong signal's lobe comes to a point in the largest forest" {
 }
 
 fn dial_of(sheet: Picture) -> List<(F64, F64, tui.Color)> {
-  north = readback.cells_of(sheet).first_where(cell => cell.glyph == 'N' and cell.column == 10)
-  top = 4 * (north?.row else panic("the dial has an N"))
-  readback.dots_of(sheet).map(dot => (dot.x, dot.y - F64(top), dot.cell.ink))
+  screen = Screen.of(sheet)
+  north = screen.rows.find_where(looks => looks[10].glyph == 'N') else panic("the dial has an N")
+  screen.dots().map(dot => (dot.x, dot.y - F64(4 * north), dot.ink))
 }
 
 test "the log shows the whole dial just as it was at the plot, with 17 rows or more" {
@@ -124,7 +124,7 @@ test "nothing is written over the top or the foot of the dial" {
 fn dots_on_dial(swept: List<(Degrees, meter.Level)>) -> Int {
   var sheet = Picture(columns, 22, palette.casing)
   dial(edit sheet, 3, 45, Readings { now: 0, swept })
-  readback.dots_of(sheet).size
+  Screen.of(sheet).dots().size
 }
 
 test "every reading's spoke is its share of a pinned meter's, to within a dot" {

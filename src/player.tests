@@ -63,5 +63,5 @@ pub fn Player.play(edit self, keys: Str) -> Text {
 }
 
 pub fn Player.screen_in(edit self, depth: ColorSupport) -> Screen {
-  Screen(@frame_after("", depth), depth)
+  Screen.on_terminal(@frame_after("", depth), depth)
 }

@@ -1,63 +1,8 @@
-// Reads a picture back off the screen, so that a test sees what a player would.
+// Reads the screen back, so that a test sees what a player would.
 import colors { ColorSupport }
 import extra/tui { Color, Frame, Style }
 import ./grid { Tile }
 import ./picture { Picture }
-
-pub data ScreenCell { column: Int, row: Int, glyph: Char, ink: Color, paper: Color }
-
-// The middle of a braille dot, in dots from the screen's top left corner.
-pub data ScreenDot { x: F64, y: F64, cell: ScreenCell }
-
-pub fn cells_of(sheet: Picture) -> List<ScreenCell> {
-  var frame = Frame.new((sheet.columns, sheet.rows)), cells = List<ScreenCell>()
-  sheet.copy_to(edit frame, 0, 0, has_color: true)
-  for row, runs in frame.runs() {
-    var column = 0
-    for run in runs {
-      (front, back) = (run.style.color, run.style.background)
-      (ink, paper) = if run.style.reverse { (back, front) } else { (front, back) }
-      for glyph in run.text.chars {
-        cells.push(ScreenCell { column, row, glyph, ink, paper })
-        column += 1
-      }
-    }
-  }
-
-  cells
-}
-
-pub fn dots_of(sheet: Picture) -> List<ScreenDot> {
-  // Where dots 1 to 8 of a braille cell are.
-  places = [(0, 0), (0, 1), (0, 2), (1, 0), (1, 1), (1, 2), (0, 3), (1, 3)]
-  var dots = List<ScreenDot>()
-  for cell in cells_of(sheet) {
-    if Int(cell.glyph) / 256 != 0x28 { continue }
-    for bit, (across, down) in places {
-      if Int(cell.glyph) / 2.pow(bit) % 2 == 0 { continue }
-      dots.push(ScreenDot {
-        x: F64(2 * cell.column + across) + 0.5,
-        y: F64(4 * cell.row + down) + 0.5,
-        cell,
-      })
-    }
-  }
-
-  dots
-}
-
-// How far a dot is along the line that leaves `origin` at this many degrees clockwise from straight
-// up, and how far it is to either side.
-pub fn ScreenDot.against_line(self, origin: (F64, F64), degrees: F64) -> (F64, F64) {
-  (right, up) = (@x - origin.0, origin.1 - @y)
-  (sin, cos) = (degrees.to_radians().sin(), degrees.to_radians().cos())
-  (right * sin + up * cos, (right * cos - up * sin).abs())
-}
-
-pub fn ScreenDot.is_on_ray(self, origin: (F64, F64), degrees: Int) -> Bool {
-  (along, aside) = @against_line(origin, F64(degrees))
-  along > 0.0 and aside <= 0.501
-}
 
 pub const depths: List<ColorSupport> = [:true_color, :ansi256, :ansi16, :no_color]
 
@@ -72,20 +17,19 @@ fn look_of(glyph: Char, style: Style) -> Look {
   }
 }
 
-pub fn Look.has_dots(self) -> Bool { Int(@glyph) / 256 == 0x28 }
+pub fn Look.ink(self) -> Color { @style.color }
 
-// What's behind the glyph.
-pub fn Look.backdrop(self) -> (Color, Bool) { (@style.background, @style.reverse) }
+pub fn Look.paper(self) -> Color { @style.background }
+
+// What's behind the glyph. With no color, only reverse video tells one from another.
+pub fn Look.backdrop(self) -> (Color, Bool) { (@paper(), @style.reverse) }
+
+pub fn Look.has_dots(self) -> Bool { Int(@glyph) / 256 == 0x28 }
 
 pub data Screen { rows: List<List<Look>> }
 
-// What a terminal with only these colors makes of a frame.
-pub fn Screen.new(frame: Frame, depth: ColorSupport) -> Screen {
-  var display = tui.Display.new(tui.Modes { palette: depth })
-  var pane = tui.Pane.new(frame.columns, frame.rows, 0)
-  _ = pane.push(display.draw(frame))
-  var rows = pane.frame(0)
-    .runs()
+pub fn Screen.new(frame: Frame) -> Screen {
+  var rows = frame.runs()
     .map(runs => runs.flat_map(run => run.text.char_list().map(glyph => look_of(glyph, run.style))))
   for edit row in rows {
     row.grow_to(frame.columns, Look { glyph: ' ', style: Style {} })
@@ -94,5 +38,75 @@ pub fn Screen.new(frame: Frame, depth: ColorSupport) -> Screen {
   Screen { rows }
 }
 
-// The two cells of a tile, on a map that starts in the screen's corner.
+// What a terminal with only these colors makes of a frame.
+pub fn Screen.on_terminal(frame: Frame, depth: ColorSupport) -> Screen {
+  var display = tui.Display.new(tui.Modes { palette: depth })
+  var pane = tui.Pane.new(frame.columns, frame.rows, 0)
+  _ = pane.push(display.draw(frame))
+  Screen(pane.frame(0))
+}
+
+// A screen that shows just this picture, in full color.
+pub fn Screen.of(sheet: Picture) -> Screen {
+  var frame = Frame.new((sheet.columns, sheet.rows))
+  sheet.copy_to(edit frame, 0, 0, has_color: true)
+  Screen(frame)
+}
+
+pub fn spelled(looks: [Look]) -> Text {
+  var text = ""
+  for look in looks { text.push_char(look.glyph) }
+  text
+}
+
+// The glyph, column and row of each cell that passes the test, in reading order.
+pub fn Screen.glyphs_where(self, passes: fn(Look) -> Bool) -> List<(Char, Int, Int)> {
+  var found = List<(Char, Int, Int)>()
+  for row, looks in @rows {
+    for column, look in looks {
+      if passes(look) { found.push((look.glyph, column, row)) }
+    }
+  }
+
+  found
+}
+
+// Tiles are counted as on a map that starts in the screen's corner.
+pub fn tile_at(column: Int, row: Int) -> Tile { Tile { x: column / 2, y: row } }
+
 pub fn Screen.at(self, tile: Tile) -> List<Look> { @rows[tile.y][2 * tile.x..2 * tile.x + 2] }
+
+pub fn Screen.text_at(self, tile: Tile) -> Text { spelled(@at(tile)) }
+
+// The middle of a braille dot, in dots from the screen's top left corner.
+pub data ScreenDot { x: F64, y: F64, column: Int, row: Int, ink: Color }
+
+pub fn Screen.dots(self) -> List<ScreenDot> {
+  // Where dots 1 to 8 of a braille cell are.
+  places = [(0, 0), (0, 1), (0, 2), (1, 0), (1, 1), (1, 2), (0, 3), (1, 3)]
+  var dots = List<ScreenDot>()
+  for (glyph, column, row) in @glyphs_where(look => look.has_dots()) {
+    for bit, (across, down) in places {
+      if Int(glyph) / 2.pow(bit) % 2 == 0 { continue }
+      (x, y) = (F64(2 * column + across) + 0.5, F64(4 * row + down) + 0.5)
+      dots.push(ScreenDot { x, y, column, row, ink: @rows[row][column].ink() })
+    }
+  }
+
+  dots
+}
+
+pub fn ScreenDot.tile(self) -> Tile { tile_at(@column, @row) }
+
+// How far a dot is along the line that leaves `origin` at this many degrees clockwise from straight
+// up, and how far it is to either side.
+pub fn ScreenDot.against_line(self, origin: (F64, F64), degrees: F64) -> (F64, F64) {
+  (right, up) = (@x - origin.0, origin.1 - @y)
+  (sin, cos) = (degrees.to_radians().sin(), degrees.to_radians().cos())
+  (right * sin + up * cos, (right * cos - up * sin).abs())
+}
+
+pub fn ScreenDot.is_on_ray(self, origin: (F64, F64), degrees: Int) -> Bool {
+  (along, aside) = @against_line(origin, F64(degrees))
+  along > 0.0 and aside <= 0.501
+}
