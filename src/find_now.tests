@@ -1,20 +1,17 @@
 // Plays by the keys, and reads "Find now" off the screen.
 import ./player { Player }
+import ./readback { Screen }
 import ./seed_zero { walk }
 
-// The words of the figure's row, with one blank between them.
-fn figure_row(screen: Str) -> Text? {
-  rest = try screen.cut_text("Find ").1
-  "Find " + rest.lines()[0].words().list().join(" ")
-}
+fn figure_row(screen: Screen) -> Text? { screen.panel().row_with("Find ")?.words() }
 
-fn figure(screen: Str) -> Int? {
+fn figure(screen: Screen) -> Int? {
   row = try figure_row(screen)
   [number] = row.words().filter_map(word => word.to_int()) else panic("the row has one number")
   number
 }
 
-fn expect_a_win(screen: Str, score: Int) {
+fn expect_a_win(screen: Screen, score: Int) {
   expect screen.contains("BEACON FOUND!") and screen.contains("Score          {score}")
   expect figure(screen) is none
 }
@@ -103,7 +100,7 @@ test "with 24 rows, the whole legend still shows, and the log lists six entries"
   var player = Player()
   screen = player.play("_".repeat(12))
   expect [" 30s", " 60s", " 150s", " echoes"].all(note => screen.contains(note))
-  expect player.play("\t").count("000° none") == 6
+  expect player.play("\t").text().count("000° none") == 6
 }
 
 test "while a call counts, the figure says so wherever it shows, whichever the call is" {

@@ -6,13 +6,6 @@ import ./player { Outing, Player }
 import ./readback { Look, Screen, depths }
 import ./seed_zero { to_the_clearing }
 
-// The legend is at the foot of the panel, while the log is shut.
-fn legend_background(screen: Screen, terrain: Terrain) -> Color {
-  row = screen.rows[18 + Int(terrain)][61..]
-  expect row.map(look => "{look.glyph}").join("").contains(terrain.name)
-  row[0].style.background
-}
-
 fn has_background(screen: Screen, tile: Tile, color: Color) -> Bool {
   screen.at(tile).all(look => look.style.background == color)
 }
@@ -28,8 +21,8 @@ test "with 16 colors, my trail at dusk is still trees, and the cliff beside it h
   var player = Player.on_seed(0)
   expect player.play(to_the_clearing + "!!!!!!!").contains("Daylight   0:26:30")
   screen = player.screen_in(:ansi16)
-  trees = legend_background(screen, :trees)
-  expect trees != legend_background(screen, :cliff)
+  trees = screen.legend_paper(:trees)
+  expect trees != screen.legend_paper(:cliff)
   for x in 21..=25 { expect has_background(screen, Tile { x, y: 10 }, trees) }
   expect screen.at(cliff).all(look => shows_a_peak(look))
 }
@@ -41,7 +34,7 @@ test "with 16 colors, each ground has the legend's background until the last min
   for _ in 0..10 {
     _ = player.play("!")
     screen = player.screen_in(:ansi16)
-    legend = Terrain.all.map(terrain => legend_background(screen, terrain))
+    legend = Terrain.all.map(terrain => screen.legend_paper(terrain))
     for index, tile in tiles {
       expect has_background(screen, tile, legend[index]) and legend.find(legend[index]) == index
     }
@@ -55,7 +48,7 @@ test "with 16 colors, each ground has the legend's background until the last min
 test "with 16 colors, a line at dusk shows in every cell, and so do the nine rocks under it" {
   var player = Player.on_seed(0)
   expect player.play("aaaaaa_ !!!!!!!!!!").contains("Daylight   0:08:00")
-  rock = legend_background(player.screen_in(:ansi16), :cliff)
+  rock = player.screen_in(:ansi16).legend_paper(:cliff)
   call = each("", "t", "e")
   _ = player.play(each("", "\t") + call)
   screen = player.screen_in(:ansi16)
@@ -111,7 +104,7 @@ fn expect_ground_as_in_legend(edit player: Player, legend: [Color]) {
 fn expect_ground_as_in_legend_throughout(edit player: Player) {
   var at_dawn = Player.on_seed(0)
   first_screen = at_dawn.screen_in(:ansi16)
-  legend = Terrain.all.map(terrain => legend_background(first_screen, terrain))
+  legend = Terrain.all.map(terrain => first_screen.legend_paper(terrain))
   expect_ground_as_in_legend(edit player, legend)
   _ = player.press("\t")
   expect_ground_as_in_legend(edit player, legend)

@@ -1,20 +1,10 @@
 // Reads the help off the screen, in windows of all sizes.
 import ./player { Player, down, up }
+import ./readback { Screen }
 
 // The rows inside the help's border, without their margins or a scroll bar.
-fn help_rows(screen: Str) -> List<Text> {
-  lines = screen.lines().map(line => line.char_list())
-  top = lines.find_where(line => line.has('╭')) else panic("the help has a top")
-  foot = lines.find_where(line => line.has('╰')) else panic("the help has a foot")
-  (some(left), some(right)) =
-    (lines[top].find('╭'), lines[top].find('╮')) else panic("it has two sides")
-  lines[top + 1..foot].map(line => {
-    row = line[left + 1..right]
-      .filter(glyph => glyph is not '│' | '┃')
-      .map(glyph => "{glyph}")
-      .join("")
-    "{row.trim()}"
-  })
+fn help_rows(screen: Screen) -> List<Text> {
+  screen.dialog().lines().map(line => "{line.replace("│", "").replace("┃", "").trim()}")
 }
 
 test "in a small window, the help says how to go on, and the keys scroll to its end and back" {

@@ -1,9 +1,10 @@
 // Keeps a log and makes calls by the keys, and reads the results off the screen.
 import ./logbook { Call }
 import ./player { Player, down, escape, left, right, up }
+import ./readback { Screen }
 import ./seed_zero { on_to_the_beacon, to_the_clearing, walk }
 
-fn expect_all(screen: Str, texts: [Str]) {
+fn expect_all(screen: Screen, texts: [Str]) {
   for text in texts { expect screen.contains(text) }
 }
 
@@ -74,8 +75,9 @@ test "no call is taken behind a dialog" {
 }
 
 // The numbers of the entries that the log marks as not counting.
-fn marked(screen: Str) -> List<Int> {
-  screen.lines()
+fn marked(screen: Screen) -> List<Int> {
+  screen.panel()
+    .lines()
     .filter(line => line.contains("°") and line.ends_with("×"))
     .filter_map(line => line.cut_text("°").0.words().list().reversed()[1].to_int())
 }
@@ -127,7 +129,7 @@ test "giving up scores 0 whatever was called, and the next hunt starts with its 
   var player = Player.on_seed(0)
   screen = player.play(two_bearings + "\tqg")
   expect_all(screen, ["YOU GAVE UP", "Score            0", "2 of 2 right"])
-  expect panel_of(screen).contains("▸ 1 055° echo echo right 2 285° true true right")
+  expect screen.panel().words().contains("▸ 1 055° echo echo right 2 285° true true right")
   expect not screen.contains("the find")
   expect player.play("n").contains("Antenna") and player.calls().is_empty()
   expect player.play("\t").contains("The log is empty")
@@ -137,7 +139,7 @@ test "a call on a stray is wrong, and one with the meter pinned earns nothing" {
   var player = Player.on_seed(0)
   screen = player.play("_e" + walk + "_t!")
   expect_all(screen, ["Score          783", "daylight    +308", "calls        -25", "0 of 1 right"])
-  expect panel_of(screen).contains("1 000° stray echo wrong 2 000° true true not counted")
+  expect screen.panel().words().contains("1 000° stray echo wrong 2 000° true true not counted")
 }
 
 test "wrong calls cost 200 at most" {
@@ -153,21 +155,14 @@ test "afterward, the score and each call's mark can be seen down to 9 rows" {
   player.session.resize((80, each(9..=24)))
   var seen = Set<Int>()
   for _ in 0..9 {
-    text = panel_of(player.press(down))
-    expect_all(text, [score, "Seed 0", "0 of 9 right"])
+    text = player.press(down).panel().words()
+    for part in [score, "Seed 0", "0 of 9 right"] { expect text.contains(part) }
     chosen = (text.cut_text("▸").1 else panic("one is chosen")).words().list()
     expect chosen[3] == "true" and chosen[4] == "wrong"
     seen.add(chosen[0].to_int() else panic("it has a number"))
   }
 
   expect seen.size == 9
-}
-
-// The words on the panel of a screen of 80 columns, with one blank between them.
-fn panel_of(screen: Str) -> Text {
-  lines = screen.lines()
-  rows = lines[..lines.size - 2].map(line => line.char_list().map(glyph => "{glyph}"))
-  rows.map(row => row[min(60, row.size)..].join("")).join(" ").words().list().join(" ")
 }
 
 test "help and leaving work with the log open, and Esc shuts only the dialog" {
@@ -188,18 +183,10 @@ test "in a small window, each entry and its tile show when it's chosen" {
   for index in 0..9 {
     screen = player.press(down)
     expect_all(screen, ["▸  {index + 1} {(30 * index).zero_pad(3)}°", "Under trees", "Daylight"])
-    expect map_of(screen).contains("0{index + 1}") and not screen.contains("@")
+    expect screen.map().contains("0{index + 1}") and not screen.contains("@")
   }
 
   expect player.press(escape).contains("@")
-}
-
-// The part of a screen of 40 columns that's left of the panel and above the footer.
-fn map_of(screen: Str) -> Text {
-  lines = screen.lines()
-  lines[..lines.size - 2]
-    .flat_map(line => line.char_list().first_items(20).map(glyph => "{glyph}"))
-    .join("")
 }
 
 type Press = Int where 0 <= it < 12
@@ -212,7 +199,7 @@ test "whatever is pressed, an entry keeps what the panel showed, and its last ca
   var player = Player(), entries = List<(Text, Text)>(), calls = List<Text>(), chosen: Int? = none
   var screen = player.press("")
   for key in ("_d_\t" + presses.map(press => "__\t\tjkldteu!"[press..press + 1]).join("")).chars {
-    (before, shown) = (player.state.game, panel_of(screen).words().list())
+    (before, shown) = (player.state.game, screen.panel().text().words().list())
     screen = player.play("{key}")
     if player.state.review is not none { return }
 
@@ -238,7 +225,7 @@ test "whatever is pressed, an entry keeps what the panel showed, and its last ca
     expect screen.contains("▸") == (chosen is not none)
     if chosen is some(index) {
       (heading, level) = entries[index]
-      expect panel_of(screen).contains("▸ {index + 1} {heading} {calls[index]} {level} ")
+      expect screen.panel().words().contains("▸ {index + 1} {heading} {calls[index]} {level} ")
     }
   }
 }

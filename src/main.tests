@@ -42,9 +42,9 @@ test "with TERM=xterm, the map is drawn for 16 colors" {
   // The last screen is gone once the program leaves the alternate one.
   var pane = tui.Pane.new(80, 24, 0)
   _ = pane.push(Stdout.out.cut_bytes("\x1b[?1049l").0)
-  expect pane.frame(0).text().contains("Daylight   0:26:30")
-  trail = Screen.on_terminal(pane.frame(0), :ansi16).at(Tile { x: 23, y: 10 })
-  expect trail.all(look => look.style.background == :green)
+  screen = Screen.on_terminal(pane.frame(0), :ansi16)
+  expect screen.contains("Daylight   0:26:30")
+  expect screen.at(Tile { x: 23, y: 10 }).all(look => look.paper() == :green)
 }
 
 test "a seed that's out of range is refused" {

@@ -49,16 +49,16 @@ pub fn Player.after(outing: Outing) -> Player {
   player
 }
 
-// Types the keys, and returns what's then on the screen.
-pub fn Player.frame_after(edit self, keys: Str, depth: ColorSupport = :true_color) -> tui.Frame {
+fn Player.frame_after(edit self, keys: Str, depth: ColorSupport) -> tui.Frame {
   @session.send_keys(keys)
   @session.render((edit provider) => with ui.View = edit provider { view.show(edit @state, depth) })
 }
 
-pub fn Player.press(edit self, keys: Str) -> Text { @frame_after(keys).text() }
+// Types the keys, and returns what's then on the screen.
+pub fn Player.press(edit self, keys: Str) -> Screen { Screen(@frame_after(keys, :true_color)) }
 
 // For long runs of keys, in which _ is Space, ! is Enter, and blanks are only for reading.
-pub fn Player.play(edit self, keys: Str) -> Text {
+pub fn Player.play(edit self, keys: Str) -> Screen {
   @press(keys.replace(" ", "").replace("_", " ").replace("!", "\r"))
 }
 

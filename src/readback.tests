@@ -2,6 +2,7 @@
 import colors { ColorSupport }
 import extra/tui { Color, Frame, Style }
 import ./grid { Tile }
+import ./map_view { Terrain }
 import ./picture { Picture }
 
 pub const depths: List<ColorSupport> = [:true_color, :ansi256, :ansi16, :no_color]
@@ -26,6 +27,7 @@ pub fn Look.backdrop(self) -> (Color, Bool) { (@paper(), @style.reverse) }
 
 pub fn Look.has_dots(self) -> Bool { Int(@glyph) / 256 == 0x28 }
 
+// The whole screen, or a part of it.
 pub data Screen { rows: List<List<Look>> }
 
 pub fn Screen.new(frame: Frame) -> Screen {
@@ -53,7 +55,55 @@ pub fn Screen.of(sheet: Picture) -> Screen {
   Screen(frame)
 }
 
-pub fn spelled(looks: [Look]) -> Text {
+// The layout is written out again here, so that a slip in the view's is caught.
+const panel_columns = 20
+const footer_rows = 2
+
+pub fn Screen.map(self) -> Screen {
+  Screen { rows: @above_footer().map(looks => copy looks[..looks.size - panel_columns]) }
+}
+
+pub fn Screen.panel(self) -> Screen {
+  Screen { rows: @above_footer().map(looks => copy looks.last_items(panel_columns)) }
+}
+
+pub fn Screen.footer(self) -> Screen { Screen { rows: @rows.last_items(footer_rows) } }
+
+fn Screen.above_footer(self) -> [List<Look>] { @rows[..@rows.size - footer_rows] }
+
+// What's inside the open dialog's border.
+pub fn Screen.dialog(self) -> Screen {
+  corners = @glyphs_where(look => look.glyph is '╭' | '╮' | '╰')
+  [(_, left, top), (_, right, _), (_, _, foot)] = corners else panic("one dialog is open")
+  Screen { rows: @rows[top + 1..foot].map(looks => copy looks[left + 1..right]) }
+}
+
+// The first row that has this text.
+pub fn Screen.row_with(self, text: Str) -> Screen? {
+  Screen { rows: [try @rows.first_where(looks => spelled(looks).contains(text))] }
+}
+
+// The first cells of the legend's row with this label, after the panel's margin.
+pub fn Screen.samples_of(self, label: Str, count: Size) -> List<Look> {
+  row = @panel().row_with(label) else panic("the legend has this label")
+  row.rows[0][1..1 + count]
+}
+
+pub fn Screen.legend_paper(self, terrain: Terrain) -> Color {
+  @samples_of(terrain.name, 1)[0].paper()
+}
+
+// Each row, without the blanks at its end.
+pub fn Screen.lines(self) -> List<Text> { @rows.map(looks => "{spelled(looks).trim_end()}") }
+
+pub fn Screen.text(self) -> Text { @lines().join("\n") }
+
+pub fn Screen.contains(self, text: Str) -> Bool { @text().contains(text) }
+
+// All of the words, with one blank between them.
+pub fn Screen.words(self) -> Text { @text().words().list().join(" ") }
+
+fn spelled(looks: [Look]) -> Text {
   var text = ""
   for look in looks { text.push_char(look.glyph) }
   text

@@ -4,11 +4,9 @@ import ./grid { Tile }
 import ./player { Outing, Player }
 import ./readback { Look, Screen, depths }
 
-// The cells that come before the legend's words.
+// The legend has a tile of each ground.
 fn samples_of_shadow(screen: Screen) -> List<Look> {
-  row = screen.rows[7][61..]
-  expect row[6..].map(look => "{look.glyph}").join("").contains("radio shadow")
-  row[..6]
+  screen.samples_of("radio shadow", 2 * Cover.all.size)
 }
 
 test "each ground has the legend's look in shadow, and not in sight of the beacon" {

@@ -1,8 +1,9 @@
 import ./dealer
 import ./player { Player, down, left, right, up }
+import ./readback { Look, Screen }
 import ./sketch { valley }
 
-fn screen_after(keys: Str) -> Text {
+fn screen_after(keys: Str) -> Screen {
   var player = Player()
   player.press(keys)
 }
@@ -66,7 +67,7 @@ test "finding the beacon reveals it, and which bearings were echoes" {
   expect screen.contains("Bearing 1 was an echo")
 
   // The map is centered, 6 columns in and 3 rows down.
-  expect screen.lines()[3 + 4].char_list()[6 + 2 * 19] == '◆'
+  expect screen.map().rows[3 + 4][6 + 2 * 19].glyph == '◆'
   expect screen.lines()[3].contains("»«")
 
   expect player.press(down).contains("Bearing 2 was a stray")
@@ -93,9 +94,9 @@ test "the help fits on the screen, and no time passes while it's open" {
 }
 
 test "all of the keys are listed at the foot of 80 columns" {
-  expect screen_after("").lines()[23]
+  expect screen_after("").footer().lines()[1]
     == "←↑↓→ walk a/d/A/D turn Space plot Enter search Tab log t/e/u call ? help q quit"
-  expect screen_after(" \t").lines()[23]
+  expect screen_after(" \t").footer().lines()[1]
     == "↑↓ choose  t true  e echo  u take back  Tab/Esc shut the log  ? help  q quit"
 }
 
@@ -139,25 +140,27 @@ test "any keys can be pressed, and the beacon shows only once the hunt is over" 
   }
 }
 
-// The glyph and style of each cell, except the dial and the cells that report the meter's readings.
-fn apart_from_the_meter(frame: tui.Frame, state: App) -> List<(Char, Style)> {
-  var cells = List<(Char, Style)>()
-  list_end = 3 + min(state.game.bearings.size, 6)
-  for row, runs in frame.runs() {
-    for column, cell in runs.flat_map(
-      run => run.text.char_list().map(glyph => (glyph, run.style))
-    ) {
-      is_reading = if state.chosen is none {
-        column >= 60 and row is 3..=11 | 13..=16
-      } else {
-        (column is 75..=77 and 3 <= row < list_end) or (column >= 60 and 3 <= row - list_end < 12)
-      }
+// Whether this cell of a panel at 80 by 24 is on the dial, or reports one of the meter's readings.
+fn shows_a_reading(state: App, column: Int, row: Int) -> Bool {
+  if state.chosen is none {
+    (is_dial, is_meter) = (row is 3..=11, row is 13..=16)
+    return is_dial or is_meter
+  }
 
-      if not is_reading { cells.push(cell) }
+  list_end = 3 + min(state.game.bearings.size, 6)
+  (is_level, is_dial) = (column is 15..=17 and 3 <= row < list_end, 3 <= row - list_end < 12)
+  is_level or is_dial
+}
+
+fn apart_from_the_meter(screen: Screen, state: App) -> (Screen, Screen, List<Look>) {
+  var rest_of_panel = List<Look>()
+  for row, looks in screen.panel().rows {
+    for column, look in looks {
+      if not shows_a_reading(state, column, row) { rest_of_panel.push(look) }
     }
   }
 
-  cells
+  (screen.map(), screen.footer(), rest_of_panel)
 }
 
 // Plays the same keys in the valley and in a copy whose beacon is elsewhere, until one hunt ends.
@@ -165,7 +168,7 @@ fn expect_the_same_screens(beacon: Tile, keys: [Char]) {
   var first = Player(), second = Player()
   second.state.game = Hunt(dealer.Course { ..sketch.course_of(valley), beacon })
   for key in keys {
-    (one, other) = (first.frame_after("{key}"), second.frame_after("{key}"))
+    (one, other) = (first.press("{key}"), second.press("{key}"))
     if first.state.game.status is not :hunting or second.state.game.status is not :hunting {
       return
     }
@@ -226,7 +229,7 @@ test "a terminal with 9 rows or more shows the daylight and all of the meter" {
 
 test "a terminal that's too small for the map scrolls to the beacon afterward" {
   var player = Player(size: (30, 8))
-  expect player.press("\r".repeat(8)).lines().any(line => line.char_list().first_items(10).has('◆'))
+  expect player.press("\r".repeat(8)).map().contains("◆")
 }
 
 test "a screen of any size can be drawn" (columns: u8, rows: u8) {
