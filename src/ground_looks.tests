@@ -7,12 +7,11 @@ import ./readback { Look, Screen, depths }
 import ./seed_zero { to_the_clearing }
 
 fn has_background(screen: Screen, tile: Tile, color: Color) -> Bool {
-  screen.at(tile).all(look => look.style.background == color)
+  screen.at(tile).all(look => look.paper() == color)
 }
 
 fn shows_a_peak(look: Look) -> Bool {
-  look.glyph is '▲' | '▴'
-    and (look.style.color is :usual or look.style.color != look.style.background)
+  look.glyph is '▲' | '▴' and (look.ink() is :usual or look.differs_from_paper())
 }
 
 const cliff = Tile { x: 22, y: 9 }
@@ -52,19 +51,12 @@ test "with 16 colors, a line at dusk shows in every cell, and so do the nine roc
   call = each("", "t", "e")
   _ = player.play(each("", "\t") + call)
   screen = player.screen_in(:ansi16)
+  screen.expect_every_line_to_show()
   for x in 0..26 {
     dotted = screen.at(Tile { x, y: 9 }).filter(look => look.has_dots())
     expect dotted.size == 2 or (call == "e" and dotted.size == 1)  // An echo is dashed.
-    for look in dotted {
-      expect look.style.color != look.style.background
-      expect (look.style.background == rock) == (x is 2 | 3 | 11 | 19..=24)
-    }
+    for look in dotted { expect (look.paper() == rock) == (x is 2 | 3 | 11 | 19..=24) }
   }
-}
-
-fn terrain_at(player: Player, tile: Tile) -> Terrain {
-  woods = player.state.game.woods()
-  if woods.rocks.has(tile) { :cliff } else { map_view.terrain_under(woods.cover(tile)) }
 }
 
 // The player, the tags, and once the hunt is over, the beacon and the echoing cliffs.
@@ -84,9 +76,9 @@ fn marked_tiles(player: Player) -> List<Tile> {
 fn expect_ground_as_in_legend(edit player: Player, legend: [Color]) {
   (screen, marked) = (player.screen_in(:ansi16), marked_tiles(player))
   for tile in player.state.game.woods().tiles() {
-    terrain = terrain_at(player, tile)
+    terrain = player.terrain_at(tile)
     for look in screen.at(tile) {
-      background = look.style.background
+      background = look.paper()
       if terrain is not :cliff { expect background != legend[Int(Terrain.cliff)] }
       if marked.has(tile) { continue }
 

@@ -25,11 +25,11 @@ test "the chosen line shows the nine rocks that it crosses, however it's called"
 fn expect_plain_crossings(edit player: Player) {
   for depth in depths {
     screen = player.screen_in(depth)
+    if depth is not :no_color { screen.expect_every_line_to_show() }
     woods = player.state.game.woods()
     for tile in woods.tiles() {
       for look in screen.at(tile).filter(look => look.has_dots()) {
         expect looks_like_rock(look, screen) == woods.rocks.has(tile)
-        if depth is not :no_color { expect look.style.color != look.style.background }
       }
     }
   }
@@ -74,19 +74,11 @@ test "every cell of the chosen line stands out, even if it runs only over rock" 
   expect line.size >= 2 and line.all(((chosen, plain)) => chosen.style != plain.style)
 }
 
-fn dotted_cells(edit player: Player, depth: colors.ColorSupport) -> List<Look> {
-  screen = player.screen_in(depth)
-  player.state.game.woods()
-    .tiles()
-    .flat_map(tile => screen.at(tile))
-    .filter(look => look.has_dots())
-}
-
 fn expect_a_look_for_each_call(edit player: Player, depth: colors.ColorSupport) {
   var seen = List<List<Look>>()
   for key in ["u", "t", "e"] {
     _ = player.press(key)
-    seen.push_unique(dotted_cells(edit player, depth))
+    seen.push_unique(player.screen_in(depth).line_cells())
   }
 
   expect seen.size == 3

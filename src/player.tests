@@ -3,9 +3,10 @@ import colors { ColorSupport }
 import extra/term_ui as ui
 import extra/tui
 import ./app { App }
-import ./grid { Side }
+import ./grid { Side, Tile }
 import ./hunt { Hunt }
 import ./logbook { Call }
+import ./map_view { Terrain }
 import ./readback { Screen }
 import ./sketch
 import ./view
@@ -47,6 +48,17 @@ pub fn Player.after(outing: Outing) -> Player {
   }
 
   player
+}
+
+// This is worked out apart from the map's own code, so that a slip there is caught.
+pub fn Player.terrain_at(self, tile: Tile) -> Terrain {
+  woods = @state.game.woods()
+  if woods.rocks.has(tile) { return :cliff }
+  match woods.cover(tile) {
+    :clearing => :clearing
+    :trees => :trees
+    :thicket => :thicket
+  }
 }
 
 fn Player.frame_after(edit self, keys: Str, depth: ColorSupport) -> tui.Frame {

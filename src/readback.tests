@@ -25,6 +25,8 @@ pub fn Look.paper(self) -> Color { @style.background }
 // What's behind the glyph. With no color, only reverse video tells one from another.
 pub fn Look.backdrop(self) -> (Color, Bool) { (@paper(), @style.reverse) }
 
+pub fn Look.differs_from_paper(self) -> Bool { @ink() != @paper() }
+
 pub fn Look.has_dots(self) -> Bool { Int(@glyph) / 256 == 0x28 }
 
 // The whole screen, or a part of it.
@@ -127,6 +129,16 @@ pub fn tile_at(column: Int, row: Int) -> Tile { Tile { x: column / 2, y: row } }
 pub fn Screen.at(self, tile: Tile) -> List<Look> { @rows[tile.y][2 * tile.x..2 * tile.x + 2] }
 
 pub fn Screen.text_at(self, tile: Tile) -> Text { spelled(@at(tile)) }
+
+// The cells of the map that a line runs through.
+pub fn Screen.line_cells(self) -> List<Look> {
+  @map().rows.flat_map(looks => looks.filter(look => look.has_dots()))
+}
+
+// No line has the color of what's behind it.
+pub fn Screen.expect_every_line_to_show(self) {
+  for look in @line_cells() { expect look.differs_from_paper() }
+}
 
 // The middle of a braille dot, in dots from the screen's top left corner.
 pub data ScreenDot { x: F64, y: F64, column: Int, row: Int, ink: Color }

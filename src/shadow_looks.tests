@@ -108,7 +108,7 @@ fn expect_grounds_apart_in_shadow(edit player: Player) {
     screen = player.screen_in(depth)
     shaded = patches(player, screen).filter(patch => patch.is_in_shadow)
     for patch in shaded {
-      expect patch.look.style.color != patch.look.style.background
+      expect patch.look.differs_from_paper()
       expect shaded.all(other => other.cover == patch.cover or other.look.style != patch.look.style)
     }
   }

@@ -9,14 +9,6 @@ import ./player { Outing, Player, down }
 import ./readback { Look, Screen, depths }
 import ./seed_zero { echo_then_true, on_to_the_beacon, to_the_clearing }
 
-fn expect_every_dot_to_show(player: Player, screen: Screen) {
-  for tile in player.state.game.woods().tiles() {
-    for look in screen.at(tile).filter(look => look.has_dots()) {
-      expect look.style.color != look.style.background
-    }
-  }
-}
-
 fn line_at(screen: Screen, tile: Tile) -> Look {
   screen.at(tile).first_where(look => look.has_dots()) else panic("a line crosses the tile")
 }
@@ -30,10 +22,10 @@ test "with 16 colors, a true line that isn't chosen shows over the trees" {
   screen = player.screen_in(:ansi16)
   for (x, y) in [(14, 9), (12, 8), (8, 7), (1, 5)] {
     look = line_at(screen, Tile { x, y })
-    expect look.style.background == :green and look.style.color != :green
+    expect look.paper() == :green and look.ink() != :green
   }
 
-  expect_every_dot_to_show(player, screen)
+  screen.expect_every_line_to_show()
 }
 
 test "with 16 colors, a stray, an echo and a true line all show, and change when they're chosen" {
@@ -42,7 +34,7 @@ test "with 16 colors, a stray, an echo and a true line all show, and change when
   for notice in ["Bearing 3 was true", "Bearing 1 was a stray", "Bearing 2 was an echo"] {
     expect player.press(down).contains(notice)
     screen = player.screen_in(:ansi16)
-    expect_every_dot_to_show(player, screen)
+    screen.expect_every_line_to_show()
     for (x, y) in [(26, 3), (27, 8), (12, 8)] {
       seen.push_unique(Style { ..line_at(screen, Tile { x, y }).style, background: :usual })
     }
@@ -94,7 +86,7 @@ fn strokes(edit player: Player, depth: ColorSupport) -> List<Stroke> {
   for _ in 0..player.state.game.bearings.size {
     _ = player.press(down)
     screen = player.screen_in(depth)
-    expect_every_dot_to_show(player, screen)
+    screen.expect_every_line_to_show()
     (woods, review) =
       (player.state.game.woods(), player.state.review else panic("the hunt is over"))
     for (column, row), owner in owners(review.truth, review.selected) {
@@ -109,11 +101,7 @@ fn strokes(edit player: Player, depth: ColorSupport) -> List<Stroke> {
           none => "stray"
         },
         is_chosen: index == review.selected,
-        terrain: if woods.rocks.has(tile) {
-          :cliff
-        } else {
-          map_view.terrain_under(woods.cover(tile))
-        },
+        terrain: player.terrain_at(tile),
         is_in_shadow: woods.is_walkable(tile) and review.truth.shadow.has(tile),
       })
     }
