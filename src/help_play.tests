@@ -106,3 +106,12 @@ test "in a window that's too small to read it, Space still dismisses the help" {
   _ = player.press("?j ")
   expect player.state == Player().state
 }
+
+test "after a hunt, n deals no forest behind the help, and q shuts the help before it quits" {
+  var player = Player.on_seed(0)
+  (revealed, help) = (player.press("qg"), player.press("?"))
+  expect help.contains("Forest Beacon Hunt") and player.press("n") == help
+  expect player.press("q") == revealed and not player.session.has_quit()
+  _ = player.press("q")
+  expect player.session.has_quit()
+}

@@ -23,6 +23,14 @@ test "q quits, and the terminal is put back" {
   expect Stdout.out.contains("walk")
 }
 
+test "quitting after a hunt and the help is a success" {
+  run_as_written()
+  Env.arguments = ["--seed", "0"]
+  Stdin.after(1s, " qg?nq")
+  Stdin.after(2s, "q")
+  expect main() == 0
+}
+
 test "--seed chooses the forest" {
   run_as_written()
   Env.arguments = ["--seed", "4242"]
