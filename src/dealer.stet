@@ -85,7 +85,7 @@ spec fn gives_a_true_bearing(course: Course, spot: Tile) -> Bool {
   course.woods.has(spot)
     and course.woods.cover(spot) is :clearing
     and course.woods.is_clear(course.beacon.center(), spot.center())
-    and not meter.is_overloaded(course.woods, course.beacon, spot)
+    and not meter.is_pinned(course.woods, course.beacon, spot)
 }
 
 // Whether the solution can be walked with time to spare, and its two bearings fix the beacon.
@@ -114,7 +114,7 @@ fn gives_a_fix(course: Course, first: Tile, second: Tile) -> Bool {
 fn is_good_station(course: Course, spot: Tile) -> Bool {
   course.woods.cover(spot) == :clearing
     and is_in_sight(course, spot)
-    and not meter.is_overloaded(course.woods, course.beacon, spot)
+    and not meter.is_pinned(course.woods, course.beacon, spot)
 }
 
 fn is_in_sight(course: Course, spot: Tile) -> Bool {

@@ -50,7 +50,7 @@ fn play(edit game: Hunt) {
   var suspects = game.woods().tiles().filter(tile => game.woods().is_walkable(tile))
   while game.status is :hunting {
     is_pinned = game.readings().now == meter.full_scale
-    suspects.retain(tile => meter.is_overloaded(game.woods(), tile, game.position) == is_pinned)
+    suspects.retain(tile => meter.is_pinned(game.woods(), tile, game.position) == is_pinned)
     take_bearing(edit game)
 
     best = suspects.map(tile => misfit(game, tile)).min()

@@ -213,7 +213,7 @@ pub fn Hunt.readings(self) -> Readings {
   }
 
   // Only a pinned meter reads 100, which is how the log knows that it was pinned.
-  claim (result.now == 100) == meter.is_overloaded(@course.woods, @course.beacon, @position)
+  claim (result.now == 100) == meter.is_pinned(@course.woods, @course.beacon, @position)
 
   heard = @reception_at(@position)
   Readings {
@@ -380,7 +380,7 @@ spec fn is_truthful(verdict: Verdict, woods: Forest, beacon: Tile) -> Bool {
 // there. It's true if it meets the beacon, and is otherwise a stray.
 spec fn is_right_if_pinned(verdict: Verdict, woods: Forest, beacon: Tile) -> Bool {
   bearing = verdict.bearing
-  if not meter.is_overloaded(woods, beacon, bearing.from) { return true }
+  if not meter.is_pinned(woods, beacon, bearing.from) { return true }
   if meets(bearing, beacon) { verdict.source == :beacon } else { verdict.source is none }
 }
 

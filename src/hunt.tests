@@ -166,7 +166,7 @@ test "all over a dealt forest, the loudest direction is the beacon unless a clif
   course = dealer.deal(each(0..6), Extent { width: 30, height: 22 }).course
   for spot in course.woods.tiles().filter(tile => course.woods.is_walkable(tile)) {
     heard = meter.reception_at(course.woods, course.beacon, spot)
-    if heard.is_overloaded or heard.arrivals.is_empty() { continue }
+    if heard.is_pinned or heard.arrivals.is_empty() { continue }
 
     is_in_sight = course.woods.is_clear(course.beacon.center(), spot.center())
     levels = List.filled_by(72, notches => heard.level(5 * notches))

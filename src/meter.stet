@@ -8,9 +8,9 @@ pub type Level = Int where 0 <= it <= full_scale
 
 pub const full_scale = 100
 
-// This close, in tenths of a tile, the direct signal swamps the receiver. So the beacon can't be
+// This close, in tenths of a tile, the direct signal pins the meter. So the beacon can't be
 // found by following the needle, and the player needs crossed bearings to know where to search.
-const overload_range = 40
+const pinned_range = 40
 
 // A line that's further than this from the signal, in degrees, isn't a bearing on it.
 pub const aim_tolerance = 20
@@ -23,22 +23,22 @@ pub table blur(cover: Cover) -> Int {
 }
 
 // All that can be heard at one spot.
-pub data Reception { arrivals: List<Arrival>, cover: Cover, is_overloaded: Bool }
+pub data Reception { arrivals: List<Arrival>, cover: Cover, is_pinned: Bool }
 
 pub fn reception_at(woods: Forest, beacon: Tile, listener: Tile) -> Reception {
   require woods.has(listener)
   claim result.arrivals == radio.arrivals(woods, beacon, listener)
   claim result.cover == woods.cover(listener)
-  claim result.is_overloaded == is_overloaded(woods, beacon, listener)
+  claim result.is_pinned == is_pinned(woods, beacon, listener)
 
   Reception {
     arrivals: radio.arrivals(woods, beacon, listener),
     cover: woods.cover(listener),
-    is_overloaded: is_overloaded(woods, beacon, listener),
+    is_pinned: is_pinned(woods, beacon, listener),
   }
 }
 
-pub fn is_overloaded(woods: Forest, beacon: Tile, listener: Tile) -> Bool {
+pub fn is_pinned(woods: Forest, beacon: Tile, listener: Tile) -> Bool {
   // The other claims leave out a pinned meter, so this says just when that is: within four tiles.
   spec east = listener.x - beacon.x
   spec south = listener.y - beacon.y
@@ -46,7 +46,7 @@ pub fn is_overloaded(woods: Forest, beacon: Tile, listener: Tile) -> Bool {
     == (east * east + south * south <= 4 * 4 and woods.is_clear(beacon.center(), listener.center()))
 
   (from, to) = (beacon.center(), listener.center())
-  grid.distance(from, to) <= overload_range and woods.is_clear(from, to)
+  grid.distance(from, to) <= pinned_range and woods.is_clear(from, to)
 }
 
 // An arrival loses a point for each degree off the antenna's nose, but a trace always leaks in.
@@ -55,9 +55,9 @@ fn through_antenna(arrival: Arrival, cover: Cover, heading: Degrees) -> Level {
   max(arrival.strength - off_nose, arrival.strength / 8)
 }
 
-// Where the beacon swamps the receiver, it drowns out every echo, whichever way the antenna points.
+// Where the beacon pins the meter, it drowns out every echo, whichever way the antenna points.
 fn Reception.loudness(self, arrival: Arrival, heading: Degrees) -> Level {
-  if @is_overloaded and arrival.source is :beacon { return full_scale }
+  if @is_pinned and arrival.source is :beacon { return full_scale }
   through_antenna(arrival, @cover, heading)
 }
 
@@ -73,10 +73,10 @@ fn Reception.loudest(self, heading: Degrees) -> Arrival? {
 
 pub fn Reception.level(self, heading: Degrees) -> Level {
   // The needle moves just when a signal arrives.
-  claim if not @is_overloaded { (result == 0) == @arrivals.is_empty() }
-  claim if @is_overloaded { result == 100 }
+  claim if not @is_pinned { (result == 0) == @arrivals.is_empty() }
+  claim if @is_pinned { result == 100 }
 
-  if @is_overloaded { return full_scale }
+  if @is_pinned { return full_scale }
   arrival = @loudest(heading) else return 0
   through_antenna(arrival, @cover, heading)
 }
@@ -117,7 +117,7 @@ spec fn Reception.none_is_louder(self, arrival: Arrival, heading: Degrees) -> Bo
 
 // A player who finds the loudest heading is pointing at the beacon or at a cliff that echoes it.
 pub proof fn loudest_heading_has_a_source(heard: Reception, heading: Degrees) {
-  require not heard.is_overloaded, not heard.arrivals.is_empty()
+  require not heard.is_pinned, not heard.arrivals.is_empty()
   require is_loudest(heard, heading)
   claim heard.source_along(heading) is not none
 
@@ -138,7 +138,7 @@ pub proof fn beacon_in_sight_is_loudest(
   spec heard = reception_at(woods, beacon, listener)
   spec toward_beacon = compass.direction(listener.center(), beacon.center())
 
-  require not heard.is_overloaded, is_loudest(heard, heading)
+  require not heard.is_pinned, is_loudest(heard, heading)
 
   claim heard.source_along(heading) == :beacon
   claim angle_between(heading, toward_beacon) <= blur(woods.cover(listener)) + 2
@@ -168,7 +168,7 @@ pub proof fn clearings_are_louder(
   require clear == reception_at(open, beacon, listener)
   require muffled == reception_at(leafy, beacon, listener)
 
-  require not muffled.is_overloaded, not muffled.arrivals.is_empty()
+  require not muffled.is_pinned, not muffled.arrivals.is_empty()
 
   claim any notches in 0..72 {
     clear.level(notches * compass.notch) > muffled.level(heading)
@@ -192,7 +192,7 @@ pub proof fn clearings_are_sharper(woods: Forest, beacon: Tile, listener: Tile, 
   spec heard = reception_at(woods, beacon, listener)
   spec error = angle_between(heading, compass.direction(listener.center(), beacon.center()))
 
-  require not heard.is_overloaded
+  require not heard.is_pinned
 
   claim if woods.cover(listener) is :clearing and is_loudest(heard, heading) { error <= 2 }
   claim if woods.cover(listener) is not :clearing and error <= 8 { is_loudest(heard, heading) }
