@@ -83,9 +83,9 @@ pub fn describe_call(game: Hunt, index: Size) -> Text {
 }
 
 table call_phrase(call: Call?) -> Str {
-  some(:direct) => "called true"
-  some(:echo)   => "called an echo"
-  none          => "uncalled"
+  some(:true) => "called true"
+  some(:echo) => "called an echo"
+  none        => "uncalled"
 }
 
 fn App.newest(self) -> Size? { Size.of(@game.bearings.size - 1) }
@@ -97,7 +97,7 @@ pub fn Review.move_selection(edit self, by: Int) {
 pub fn Review.explanation(self) -> Text {
   verdict = @truth.verdicts.get(@selected) else return "You plotted no bearings."
   "Bearing {@selected + 1} " + match verdict.source {
-    some(:beacon) => "was true: the signal came straight from the beacon."
+    some(:true) => "was true: the signal came straight from the beacon."
     some(:echo(_)) => "was an echo: the signal bounced off the marked cliff."
     none => "was a stray: it didn't point along the signal on the meter."
   }

@@ -46,7 +46,7 @@ fn heard_directly(course: Course, cover: Cover) -> (Int, Int) {
   woods = course.woods
   spots = woods.tiles().filter(tile => woods.is_walkable(tile) and woods.cover(tile) == cover)
   heard = spots.count(spot => {
-    radio.arrivals(woods, course.beacon, spot).any(arrival => arrival.source is :beacon)
+    radio.arrivals(woods, course.beacon, spot).any(arrival => arrival.source is :true)
   })
 
   (heard, spots.size)

@@ -333,7 +333,7 @@ spec fn is_fair(mark: Mark, verdict: Verdict, counts: Bool) -> Bool {
   call = verdict.bearing.call else return mark is :uncalled
   if not counts { return mark is :not_counted }
   is_the_verdict = match call {
-    :direct => verdict.source is some(:beacon)
+    :true => verdict.source is some(:true)
     :echo => verdict.source is some(:echo(_))
   }
 
@@ -355,7 +355,7 @@ fn judge(bearing: Bearing, woods: Forest, beacon: Tile) -> Verdict {
   }
 
   // There's no direction to the beacon from its own tile, but every line from there meets it.
-  if bearing.from == beacon { return Verdict { bearing, source: :beacon } }
+  if bearing.from == beacon { return Verdict { bearing, source: :true } }
   Verdict {
     bearing,
     source: meter.reception_at(woods, beacon, bearing.from).source_along(bearing.heading),
@@ -368,7 +368,7 @@ spec fn is_truthful(verdict: Verdict, woods: Forest, beacon: Tile) -> Bool {
   from = verdict.bearing.from.center()
   match verdict.source {
     none => true
-    some(:beacon) => woods.is_clear(beacon.center(), from) and meets(verdict.bearing, beacon)
+    some(:true) => woods.is_clear(beacon.center(), from) and meets(verdict.bearing, beacon)
     some(:echo(face)) => woods.rocks.has(face.rock)
       and woods.is_clear(beacon.center(), face.middle())
       and woods.is_clear(face.middle(), from)
@@ -381,7 +381,7 @@ spec fn is_truthful(verdict: Verdict, woods: Forest, beacon: Tile) -> Bool {
 spec fn is_right_if_pinned(verdict: Verdict, woods: Forest, beacon: Tile) -> Bool {
   bearing = verdict.bearing
   if not meter.is_pinned(woods, beacon, bearing.from) { return true }
-  if meets(bearing, beacon) { verdict.source == :beacon } else { verdict.source is none }
+  if meets(bearing, beacon) { verdict.source == :true } else { verdict.source is none }
 }
 
 spec fn meets(bearing: Bearing, tile: Tile) -> Bool {

@@ -42,7 +42,7 @@ test "a call can't be changed once the hunt is over" {
   var game = after(strip, [:plot])
   game.call(0, :echo)
   game.act(:give_up)
-  game.call(0, each(some(Call.direct), none))
+  game.call(0, each(some(Call.true), none))
   expect game.bearings[0].call == :echo
 }
 
@@ -125,7 +125,7 @@ test "the debrief tells an echo, a stray and a true bearing apart" {
   expect truth.verdicts.map(verdict => verdict.bearing.heading) == [65, 180, 80]
   expect truth.verdicts[0].source == :echo(radio.Face { rock: Tile { x: 6, y: 0 }, side: :south })
   expect truth.verdicts[1].source is none
-  expect truth.verdicts[2].source == :beacon
+  expect truth.verdicts[2].source == :true
   expect truth.shadow.has(Tile { x: 0, y: 3 }) and not truth.shadow.has(Tile { x: 0, y: 5 })
 }
 
@@ -144,11 +144,11 @@ fn last_source(drawing: Str, actions: [Action]) -> Source? {
 
 test "no cliff is blamed for a line that was plotted while the beacon pinned the meter" {
   expect last_source(close_by, [:turn(11), :plot]) is none
-  expect last_source(close_by, [:turn(18), :plot]) == :beacon
+  expect last_source(close_by, [:turn(18), :plot]) == :true
 }
 
 test "a line from the beacon's own tile is true whichever way it points" {
-  expect last_source(close_by, east(2) + [:turn(each(0, 18, 36, 54)), :plot]) == :beacon
+  expect last_source(close_by, east(2) + [:turn(each(0, 18, 36, 54)), :plot]) == :true
 }
 
 test "a line that points at one of two equally loud signals is a bearing on that one" {
@@ -173,7 +173,7 @@ test "all over a dealt forest, the loudest direction is the beacon unless a clif
     for notches, level in levels {
       if level != levels.max() { continue }
       source = heard.source_along(5 * notches) else panic("a peak has a source")
-      expect (source is :beacon) == is_in_sight
+      expect (source is :true) == is_in_sight
     }
   }
 }

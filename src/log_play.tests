@@ -61,7 +61,7 @@ test "a call goes to the chosen bearing, or with the log shut to the newest, and
   var player = Player()
   expect player.play("___t").contains("Bearing 3 is called true.")
   expect_all(player.play("\tke"), ["▸  2 000° echo", "Bearing 2 is called an echo."])
-  expect player.calls() == [none, :echo, :direct]
+  expect player.calls() == [none, :echo, :true]
   expect player.play("\tu").contains("Bearing 3 is uncalled.")
   expect player.calls() == [none, :echo, none]
   expect_all(player.play("\tku"), ["▸  2 000° none", "Daylight   0:57:00"])

@@ -7,7 +7,7 @@ import ./meter { Level }
 pub data Readings { now: Level, swept: List<(Degrees, Level)> }
 
 // What the player takes a bearing to be: true, which is straight from the beacon, or an echo.
-pub type Call = direct | echo
+pub type Call = true | echo
 
 // `readings` are those of the moment when it was plotted.
 pub data Bearing { from: Tile, heading: Degrees, readings: Readings, call: Call? = none }

@@ -7,7 +7,7 @@ expect standings([]) == []
 test "a repeat is within three tiles across and down, and 20° either side of north" {
   (east, south, heading) = (each(-4..=4), each(-4..=4), each(325, 330, 350, 10, 15, 170))
   is_repeat = east.abs() < 4 and south.abs() < 4 and heading is 330 | 350 | 10
-  expect standings([bearing(9, 9, 350), bearing(9 + east, 9 + south, heading, call: :direct)])
+  expect standings([bearing(9, 9, 350), bearing(9 + east, 9 + south, heading, call: :true)])
     == [:counts, if is_repeat { :repeats(0) } else { :counts }]
 }
 

@@ -114,15 +114,15 @@ fn dots_as_called(line: Line, sheet: Picture) -> List<Dot> {
 
 // These aren't the colors of the verdicts, since a call is only the player's opinion.
 pub table call_ink(call: Call?) -> Rgb {
-  some(:direct) => palette.sky
-  some(:echo)   => palette.ash
-  none          => palette.amber
+  some(:true) => palette.sky
+  some(:echo) => palette.ash
+  none        => palette.amber
 }
 
 table call_weight(call: Call?) -> Weight {
-  some(:direct) => :heavy
-  some(:echo)   => :faint
-  none          => :plain
+  some(:true) => :heavy
+  some(:echo) => :faint
+  none        => :plain
 }
 
 const antenna_dots = 12
@@ -207,7 +207,7 @@ pub proof fn map_hides_the_beacon(game: Hunt, other: Hunt, chosen: Size?, depth:
 }
 
 pub table verdict_ink(source: radio.Source?) -> Rgb {
-  some(:beacon)  => palette.green
+  some(:true)    => palette.green
   some(:echo(_)) => palette.red
   none           => palette.muted
 }
@@ -215,7 +215,7 @@ pub table verdict_ink(source: radio.Source?) -> Rgb {
 // The ink of a line that isn't chosen. With 16 colors, a dimmer green would be that of the trees.
 fn dimmed_ink(source: radio.Source?, depth: ColorSupport) -> Rgb {
   ink = verdict_ink(source)
-  if depth is :ansi16 and source is some(:beacon) { ink } else { ink.blend(palette.night, 30) }
+  if depth is :ansi16 and source is some(:true) { ink } else { ink.blend(palette.night, 30) }
 }
 
 // Shows the beacon, shades the ground that it couldn't reach, and colors each line by its verdict.

@@ -122,14 +122,14 @@ fn places(dots: [ScreenDot]) -> List<(F64, F64)> { dots.map(dot => (dot.x, dot.y
 
 test "a line's color shows its call, and only an echo's is faint and broken" {
   (notches, chosen) = (each(0..72), each(none, some(Size(0))))
-  [uncalled, direct, echo] = [none, some(Call.direct), some(Call.echo)].map(
+  [uncalled, called_true, echo] = [none, some(Call.true), some(Call.echo)].map(
     call => line_dots(during_hunt(with_calls([(notches, call)]), chosen))
   ) else panic("there are three")
   expect uncalled.all(dot => dot.ink == palette.amber.color())
-  expect direct.all(dot => dot.ink == palette.sky.color())
+  expect called_true.all(dot => dot.ink == palette.sky.color())
   expect echo.all(dot => dot.ink == palette.ash.color())
 
-  expect places(direct) == places(uncalled)
+  expect places(called_true) == places(uncalled)
   expect places(echo).all(place => places(uncalled).has(place))
   expect uncalled.size < 3 * echo.size < 2 * uncalled.size
 
@@ -143,7 +143,7 @@ expect [palette.amber, palette.sky].all(
 )
 
 test "an echo hides nothing of another line, whichever is newer or chosen" {
-  (call, apart) = (each(none, some(Call.direct)), each(0, 1, 2, 18))
+  (call, apart) = (each(none, some(Call.true)), each(0, 1, 2, 18))
   alone = line_dots(during_hunt(with_calls([(7, call)])))
   game = with_calls(each([(7, call), (apart, :echo)], [(7 + apart, :echo), (-apart, call)]))
   both = line_dots(during_hunt(game, each(none, some(Size(0)), some(Size(1)))))
@@ -182,7 +182,7 @@ test "two echoes along one line leave the same gaps" {
 }
 
 test "the revealed map is the same whatever was called" {
-  var called = with_calls([(9, :echo), (9, :direct)]), uncalled = with_calls([(9, none), (9, none)])
+  var called = with_calls([(9, :echo), (9, :true)]), uncalled = with_calls([(9, none), (9, none)])
   called.act(:give_up)
   uncalled.act(:give_up)
   expect revealed(called, truth_of(called), 0) == revealed(uncalled, truth_of(uncalled), 0)

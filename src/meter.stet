@@ -8,8 +8,8 @@ pub type Level = Int where 0 <= it <= full_scale
 
 pub const full_scale = 100
 
-// This close, in tenths of a tile, the direct signal pins the meter. So the beacon can't be
-// found by following the needle, and the player needs crossed bearings to know where to search.
+// This close, in tenths of a tile, the direct signal pins the meter. So the beacon can't be found
+// by following the needle, and the player needs crossed bearings to know where to search.
 const pinned_range = 40
 
 // A line that's further than this from the signal, in degrees, isn't a bearing on it.
@@ -57,7 +57,7 @@ fn through_antenna(arrival: Arrival, cover: Cover, heading: Degrees) -> Level {
 
 // Where the beacon pins the meter, it drowns out every echo, whichever way the antenna points.
 fn Reception.loudness(self, arrival: Arrival, heading: Degrees) -> Level {
-  if @is_pinned and arrival.source is :beacon { return full_scale }
+  if @is_pinned and arrival.source is :true { return full_scale }
   through_antenna(arrival, @cover, heading)
 }
 
@@ -140,7 +140,7 @@ pub proof fn beacon_in_sight_is_loudest(
 
   require not heard.is_pinned, is_loudest(heard, heading)
 
-  claim heard.source_along(heading) == :beacon
+  claim heard.source_along(heading) == :true
   claim angle_between(heading, toward_beacon) <= blur(woods.cover(listener)) + 2
 
   straight = heard.arrivals[0]

@@ -40,7 +40,7 @@ test "the loudest direction leads to bare rock in a shadow, and to the beacon ou
 
   open = heard_at(picture, 'o')
   expect loudest_headings(open) == [280]
-  expect open.source_along(280) == :beacon
+  expect open.source_along(280) == :true
 }
 
 test "within four tiles the meter is pinned, unless a cliff is in the way" {

@@ -125,9 +125,9 @@ fn why_not_counted(standing: logbook.Standing) -> Text? {
 }
 
 table call_word(call: Call?) -> Str {
-  some(:direct) => "true"
-  some(:echo)   => "echo"
-  none          => "none"
+  some(:true) => "true"
+  some(:echo) => "echo"
+  none        => "none"
 }
 
 table ground(cover: Cover) -> Str {
@@ -232,7 +232,7 @@ table headline(status: hunt.Status) -> Str {
 }
 
 table verdict_word(source: radio.Source?) -> Str {
-  some(:beacon)  => "true"
+  some(:true)    => "true"
   some(:echo(_)) => "echo"
   none           => "stray"
 }

@@ -8,7 +8,10 @@ import ./forest { Cover, Forest }
 import ./grid { Point, Side, Tile }
 
 pub data Face { rock: Tile, side: Side }
-pub type Source = beacon | echo(Face)
+
+// These are the player's words. A true signal comes straight from the beacon.
+pub type Source = true | echo(Face)
+
 pub data Arrival { source: Source, direction: Degrees, strength: Strength }
 
 // On the meter's scale. Even the weakest signal moves the needle.
@@ -51,7 +54,7 @@ pub spec fn is_real(arrival: Arrival, woods: Forest, beacon: Tile, listener: Til
 
 spec fn has_a_path(arrival: Arrival, woods: Forest, beacon: Tile, listener: Tile) -> Bool {
   match arrival.source {
-    :beacon => woods.is_clear(beacon.center(), listener.center())
+    :true => woods.is_clear(beacon.center(), listener.center())
       and arrival.direction == compass.direction(listener.center(), beacon.center())
     :echo(face) => woods.rocks.has(face.rock)
       and woods.is_clear(beacon.center(), face.middle())
@@ -63,7 +66,7 @@ spec fn has_a_path(arrival: Arrival, woods: Forest, beacon: Tile, listener: Tile
 spec fn strength_in_the_open(source: Source, woods: Forest, beacon: Tile, listener: Tile) -> Int {
   (from, to) = (beacon.center(), listener.center())
   match source {
-    :beacon => strength_after(woods, grid.distance(from, to))
+    :true => strength_after(woods, grid.distance(from, to))
     :echo(face) => strength_after(
       woods,
       grid.distance(from, face.middle()) + grid.distance(face.middle(), to),
@@ -89,7 +92,7 @@ pub fn arrivals(woods: Forest, beacon: Tile, listener: Tile) -> List<Arrival> {
   require woods.has(listener)
   claim every arrival in result { is_real(arrival, woods, beacon, listener) }
   claim if woods.is_clear(beacon.center(), listener.center()) {
-    result.size > 0 and result[0].source is :beacon
+    result.size > 0 and result[0].source is :true
   }
 
   // No echo is left out, so a shadow is silent only if no cliff can send the signal into it.
@@ -125,13 +128,13 @@ fn direct(woods: Forest, beacon: Tile, listener: Tile) -> Arrival? {
   require woods.has(listener)
   claim (result is not none) == woods.is_clear(beacon.center(), listener.center())
   claim if result is some(arrival) {
-    arrival.source is :beacon and is_real(arrival, woods, beacon, listener)
+    arrival.source is :true and is_real(arrival, woods, beacon, listener)
   }
 
   (from, to) = (beacon.center(), listener.center())
   if not woods.is_clear(from, to) { return none }
   Arrival {
-    source: :beacon,
+    source: :true,
     direction: compass.direction(to, from),
     strength: strength_after(woods, grid.distance(from, to)) - leaf_loss(woods.cover(listener)),
   }
@@ -185,7 +188,7 @@ pub proof fn echoes_are_weaker(
   beacon: Tile,
   listener: Tile,
 ) {
-  require is_real(straight, woods, beacon, listener), straight.source is :beacon
+  require is_real(straight, woods, beacon, listener), straight.source is :true
   require is_real(bounced, woods, beacon, listener), bounced.source is :echo(_)
   claim bounced.strength + 3 <= straight.strength
 

@@ -19,8 +19,8 @@ fn heard_at(drawing: Str, mark: u8) -> List<Arrival> {
 
 test "with no cliffs there's only the beacon, which fades with distance" {
   drawing = "B....a....b"
-  expect heard_at(drawing, 'a') == [Arrival { source: :beacon, direction: 270, strength: 66 }]
-  expect heard_at(drawing, 'b') == [Arrival { source: :beacon, direction: 270, strength: 55 }]
+  expect heard_at(drawing, 'a') == [Arrival { source: :true, direction: 270, strength: 66 }]
+  expect heard_at(drawing, 'b') == [Arrival { source: :true, direction: 270, strength: 55 }]
 }
 
 test "behind a cliff there are only echoes, from the face that's turned to both" {
@@ -35,7 +35,7 @@ test "behind a cliff there are only echoes, from the face that's turned to both"
 test "in the open the beacon is heard over its echoes" {
   heard = heard_at(picture, 'o')
   (first, echoes) = (heard[0], heard[1..])
-  expect first.source == :beacon and first.direction == 304
+  expect first.source == :true and first.direction == 304
   expect not echoes.is_empty() and echoes.all(arrival => arrival.strength < first.strength)
 }
 
@@ -55,7 +55,7 @@ test "no echo is as strong as the direct signal" (
   var woods = Forest.filled(8, 8, cover)
   woods.rocks.extend(rocks.filter(spot => spot != beacon and spot != listener).map(tile))
   heard = arrivals(woods, tile(beacon), tile(listener))
-  if heard is [first, ..] and first.source == :beacon {
+  if heard is [first, ..] and first.source == :true {
     expect heard[1..].all(arrival => arrival.strength < first.strength)
   }
 }

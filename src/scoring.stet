@@ -11,11 +11,11 @@ pub type Mark = uncalled | not_counted | right | wrong
 
 // A bearing with no source was a stray, which neither call is right about.
 pub table mark(standing: Standing, call: Call?, source: Source?) -> Mark {
-  :uncalled              | _             | _              => :uncalled
-  :pinned or :repeats(_) | _             | _              => :not_counted
-  :counts                | some(:direct) | some(:beacon)  => :right
-  :counts                | some(:echo)   | some(:echo(_)) => :right
-  :counts                | _             | _              => :wrong
+  :uncalled              | _           | _              => :uncalled
+  :pinned or :repeats(_) | _           | _              => :not_counted
+  :counts                | some(:true) | some(:true)    => :right
+  :counts                | some(:echo) | some(:echo(_)) => :right
+  :counts                | _           | _              => :wrong
 }
 
 // A hunt that isn't won has 0 for each part.

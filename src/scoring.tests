@@ -3,15 +3,15 @@ import ./grid { Tile }
 const cliff = Source.echo(radio.Face { rock: Tile { x: 0, y: 0 }, side: :south })
 
 test mark {
-  :counts, :direct, :beacon   => :right
-  :counts, :direct, cliff     => :wrong
-  :counts, :direct, none      => :wrong
-  :counts, :echo, :beacon     => :wrong
-  :counts, :echo, cliff       => :right
-  :counts, :echo, none        => :wrong
-  :pinned, :direct, :beacon   => :not_counted
-  :repeats(0), :direct, cliff => :not_counted
-  :uncalled, none, none       => :uncalled
+  :counts, :true, :true     => :right
+  :counts, :true, cliff     => :wrong
+  :counts, :true, none      => :wrong
+  :counts, :echo, :true     => :wrong
+  :counts, :echo, cliff     => :right
+  :counts, :echo, none      => :wrong
+  :pinned, :true, :true     => :not_counted
+  :repeats(0), :true, cliff => :not_counted
+  :uncalled, none, none     => :uncalled
 }
 
 test "the calls are added up first, and then held between -200 and 200" {

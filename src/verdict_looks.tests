@@ -96,7 +96,7 @@ fn strokes(edit player: Player, depth: ColorSupport) -> List<Stroke> {
       found.push_unique(Stroke {
         style: screen.rows[row][column].style,
         verdict: match review.truth.verdicts[index].source {
-          some(:beacon) => "true"
+          some(:true) => "true"
           some(:echo(_)) => "echo"
           none => "stray"
         },

@@ -40,11 +40,7 @@ const action_keys: List<(Key, Action)> = [
   (:enter, :search),
 ]
 
-const call_keys: List<(Key, Call?)> = [
-  (:char('t'), :direct),
-  (:char('e'), :echo),
-  (:char('u'), none),
-]
+const call_keys: List<(Key, Call?)> = [(:char('t'), :true), (:char('e'), :echo), (:char('u'), none)]
 
 // This runs again after every key, so the state changes only inside `if ui.is_pressed(…)`.
 pub fn show(edit state: App, depth: ColorSupport) {
