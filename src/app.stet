@@ -10,25 +10,22 @@ pub const seed_count = 1_000_000
 
 pub type Seed = Int where 0 <= it < seed_count
 
-// `notice` is about the last action, and the next one replaces it. While the log is open, `chosen`
-// is the index of a bearing.
+// `notice` is about the last action, and the next one replaces it. `chosen` is the index of a
+// bearing. During the hunt, there's one just while the log is open. `debrief` comes when the hunt
+// is over, and is kept because it's too slow to work out for every frame.
 pub data App {
   seed: Seed,
   game: Hunt,
   notice: Text = "",
   chosen: Size? = none,
-  review: Review? = none,
+  debrief: Debrief? = none,
   dialog: Dialog? = none,
 }
 
 pub type Dialog = help | leaving
 
-// Once the hunt is over, the player steps through its bearings. The debrief is kept because it's
-// too slow to work out for every frame.
-pub data Review { truth: Debrief, selected: Size }
-
 pub fn App.new(seed: Seed, extent: Extent) -> App {
-  claim result.game.status is :hunting and result.review is none
+  claim result.game.status is :hunting and result.debrief is none
 
   App {
     seed,
@@ -40,15 +37,19 @@ pub fn App.new(seed: Seed, extent: Extent) -> App {
 pub fn App.next_forest(self, extent: Extent) -> App { App((@seed + 1) % seed_count, extent) }
 
 pub fn App.act(edit self, action: Action) {
-  // The review, which shows the beacon, opens when the hunt ends and no sooner.
-  claim if @game.status is :hunting { identical(@review, old @review) } else { @review is not none }
+  // The debrief, which shows the beacon, opens when the hunt ends and no sooner.
+  claim if @game.status is :hunting {
+    identical(@debrief, old @debrief)
+  } else {
+    @debrief is not none
+  }
 
   @notice = notice_for(@game, action)
   @game.act(action)
-  truth = @game.debrief() else return
-  @chosen = none
-  first_echo = truth.verdicts.find_where(verdict => verdict.source is some(:echo(_)))
-  @review = Review { truth, selected: first_echo else 0 }
+  debrief = @game.debrief() else return
+  first_echo = debrief.verdicts.find_where(verdict => verdict.source is some(:echo(_)))
+  @chosen = if debrief.verdicts.is_empty() { none } else { first_echo else 0 }
+  @debrief = debrief
 }
 
 pub fn App.open_log(edit self) {
@@ -90,13 +91,9 @@ table call_phrase(call: Call?) -> Str {
 
 fn App.newest(self) -> Size? { Size.of(@game.bearings.size - 1) }
 
-pub fn Review.move_selection(edit self, by: Int) {
-  if not @truth.verdicts.is_empty() { @selected = (@selected + by).floor_mod(@truth.verdicts.size) }
-}
-
-pub fn Review.explanation(self) -> Text {
-  verdict = @truth.verdicts.get(@selected) else return "You plotted no bearings."
-  "Bearing {@selected + 1} " + match verdict.source {
+pub fn describe_verdict(debrief: Debrief, chosen: Size?) -> Text {
+  index = chosen else return "You plotted no bearings."
+  "Bearing {index + 1} " + match debrief.verdicts[index].source {
     some(:true) => "was true: the signal came straight from the beacon."
     some(:echo(_)) => "was an echo: the signal bounced off the marked cliff."
     none => "was a stray: it didn't point along the signal on the meter."

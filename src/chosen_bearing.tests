@@ -42,17 +42,14 @@ test "whichever bearing is chosen, its tag shows, and no cliff stands out but it
   player.state.act(:give_up)
   for _ in 0..player.state.game.bearings.size {
     _ = player.press(down)
-    review = player.state.review else panic("the hunt is over")
-    chosen = review.truth.verdicts[review.selected]
+    (some(debrief), some(index)) =
+      (player.state.debrief, player.state.chosen) else panic("the hunt is over")
+    chosen = debrief.verdicts[index]
     screen = player.screen_in(:no_color)
-    tag = if chosen.bearing.from == review.truth.beacon {
-      "◆◆"
-    } else {
-      (review.selected + 1).zero_pad(2)
-    }
+    tag = if chosen.bearing.from == debrief.beacon { "◆◆" } else { (index + 1).zero_pad(2) }
 
     expect screen.text_at(chosen.bearing.from) == tag
-    for verdict in review.truth.verdicts {
+    for verdict in debrief.verdicts {
       some(:echo(face)) = verdict.source else continue
       is_its_own = chosen.source is some(:echo(own)) and own.rock == face.rock
       expect screen.text_at(face.rock) == if is_its_own { "»«" } else { "))" }

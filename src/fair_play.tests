@@ -80,8 +80,8 @@ test "a player who crosses bearings usually wins, and is often fooled by an echo
     var game = Hunt(dealer.deal(seed, Extent { width: 30, height: 22 }).course)
     play(edit game)
     if game.status is :found { wins += 1 }
-    truth = game.debrief() else panic("it's over")
-    if truth.verdicts.any(verdict => verdict.source is some(:echo(_))) { fooled += 1 }
+    debrief = game.debrief() else panic("it's over")
+    if debrief.verdicts.any(verdict => verdict.source is some(:echo(_))) { fooled += 1 }
   }
 
   expect wins >= 30 and fooled >= 20

@@ -63,9 +63,9 @@ test "with 16 colors, a line at dusk shows in every cell, and so do the nine roc
 fn marked_tiles(player: Player) -> List<Tile> {
   game = player.state.game
   var tiles = game.bearings.map(bearing => bearing.from) + [game.position]
-  if game.debrief() is some(truth) {
-    tiles.push(truth.beacon)
-    for verdict in truth.verdicts {
+  if game.debrief() is some(debrief) {
+    tiles.push(debrief.beacon)
+    for verdict in debrief.verdicts {
       if verdict.source is some(:echo(face)) { tiles.push(face.rock) }
     }
   }
@@ -85,7 +85,7 @@ fn expect_ground_as_in_legend(edit player: Player, legend: [Color]) {
       is_on_band = player.state.chosen is not none and look.has_dots() and background == :blue
       if terrain is :cliff {
         expect background == legend[Int(terrain)] and (look.has_dots() or shows_a_peak(look))
-      } else if player.state.review is none and not is_on_band {
+      } else if player.state.debrief is none and not is_on_band {
         expect background == legend[Int(terrain)]
       }
     }
@@ -127,7 +127,7 @@ test "with 16 colors, that's so for a trail on every ground, at every time of da
 
   // A step to and fro in the clearing takes a minute, and the longest wait leaves under three.
   _ = player.play("jk".repeat(4 * each(0..=13)))
-  expect player.state.review is none
+  expect player.state.debrief is none
   expect_ground_as_in_legend_throughout(edit player)
 }
 

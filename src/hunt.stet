@@ -256,17 +256,17 @@ pub data Debrief {
 // This is the only way to learn where the beacon is, or whether a call is right.
 pub fn Hunt.debrief(self) -> Debrief? {
   claim (result is none) == (@status is :hunting)
-  claim if result is some(truth) {
-    truth.beacon == @course.beacon
-      and truth.verdicts.size == @bearings.size
-      and every i, verdict in truth.verdicts {
+  claim if result is some(debrief) {
+    debrief.beacon == @course.beacon
+      and debrief.verdicts.size == @bearings.size
+      and every i, verdict in debrief.verdicts {
         verdict.bearing == @bearings[i] and is_truthful(verdict, @course.woods, @course.beacon)
       }
   }
 
   // A bearing is judged by what the meter picked up, so a good one isn't written off as a stray.
-  claim if result is some(truth) {
-    every verdict in truth.verdicts {
+  claim if result is some(debrief) {
+    every verdict in debrief.verdicts {
       if verdict.bearing.from != @course.beacon {
         verdict.source
           == meter.reception_at(@course.woods, @course.beacon, verdict.bearing.from)
@@ -275,32 +275,36 @@ pub fn Hunt.debrief(self) -> Debrief? {
     }
   }
 
-  claim if result is some(truth) {
-    every verdict in truth.verdicts { is_right_if_pinned(verdict, @course.woods, @course.beacon) }
+  claim if result is some(debrief) {
+    every verdict in debrief.verdicts { is_right_if_pinned(verdict, @course.woods, @course.beacon) }
   }
 
-  claim if result is some(truth) {
+  claim if result is some(debrief) {
     every tile in @course.woods.tiles() {
-      truth.shadow.has(tile) == not @course.woods.is_clear(@course.beacon.center(), tile.center())
+      debrief.shadow.has(tile) == not @course.woods.is_clear(@course.beacon.center(), tile.center())
     }
   }
 
-  claim if result is some(truth) {
-    truth.marks.size == @bearings.size and every i, mark in truth.marks {
-      is_fair(mark, truth.verdicts[i], logbook.standings(@bearings)[i] is :counts)
+  claim if result is some(debrief) {
+    debrief.marks.size == @bearings.size and every i, mark in debrief.marks {
+      is_fair(mark, debrief.verdicts[i], logbook.standings(@bearings)[i] is :counts)
     }
   }
 
   // Only a win scores, and no calls can cost the player as much as the find earned.
-  claim if result is some(truth) {
-    if @status is :found { 300 <= truth.score.total() <= 1200 } else { truth.score.total() == 0 }
+  claim if result is some(debrief) {
+    if @status is :found {
+      300 <= debrief.score.total() <= 1200
+    } else {
+      debrief.score.total() == 0
+    }
   }
 
-  claim if result is some(truth) and @status is :found {
-    truth.score.find == 500
-      and truth.score.daylight == 500 * @seconds_left / @course.daylight
-      and truth.score.calls == points_for(truth.marks)
-      and truth.score.total() == 500 + truth.score.daylight + truth.score.calls
+  claim if result is some(debrief) and @status is :found {
+    debrief.score.find == 500
+      and debrief.score.daylight == 500 * @seconds_left / @course.daylight
+      and debrief.score.calls == points_for(debrief.marks)
+      and debrief.score.total() == 500 + debrief.score.daylight + debrief.score.calls
   }
 
   if @status is :hunting { return none }

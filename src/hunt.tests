@@ -121,12 +121,12 @@ test "the debrief tells an echo, a stray and a true bearing apart" {
     :give_up,
   ]
 
-  truth = after(picture, actions).debrief() else panic("it's over")
-  expect truth.verdicts.map(verdict => verdict.bearing.heading) == [65, 180, 80]
-  expect truth.verdicts[0].source == :echo(radio.Face { rock: Tile { x: 6, y: 0 }, side: :south })
-  expect truth.verdicts[1].source is none
-  expect truth.verdicts[2].source == :true
-  expect truth.shadow.has(Tile { x: 0, y: 3 }) and not truth.shadow.has(Tile { x: 0, y: 5 })
+  debrief = after(picture, actions).debrief() else panic("it's over")
+  expect debrief.verdicts.map(verdict => verdict.bearing.heading) == [65, 180, 80]
+  expect debrief.verdicts[0].source == :echo(radio.Face { rock: Tile { x: 6, y: 0 }, side: :south })
+  expect debrief.verdicts[1].source is none
+  expect debrief.verdicts[2].source == :true
+  expect debrief.shadow.has(Tile { x: 0, y: 3 }) and not debrief.shadow.has(Tile { x: 0, y: 5 })
 }
 
 // The meter is pinned at a, and the cliff's echo comes from about 055°.

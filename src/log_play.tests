@@ -201,7 +201,7 @@ test "whatever is pressed, an entry keeps what the panel showed, and its last ca
   for key in ("_d_\t" + presses.map(press => "__\t\tjkldteu!"[press..press + 1]).join("")).chars {
     (before, shown) = (player.state.game, screen.panel().text().words().list())
     screen = player.play("{key}")
-    if player.state.review is not none { return }
+    if player.state.debrief is not none { return }
 
     match (key, chosen) {
       ('_', none) => {

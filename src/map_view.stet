@@ -157,7 +157,7 @@ fn clear_trail(edit sheet: Picture, dots: [Dot], ground: Picture) {
 }
 
 // The bearing that's chosen in the log runs on a colored band, and its tag is on top of the others.
-pub fn during_hunt(game: Hunt, chosen: Size? = none, depth: ColorSupport = :true_color) -> Picture {
+pub fn hunt_map(game: Hunt, chosen: Size? = none, depth: ColorSupport = :true_color) -> Picture {
   with_lines(game, game.lines(), chosen, depth)
 }
 
@@ -200,8 +200,8 @@ fn with_lines(game: Hunt, lines: [Line], chosen: Size?, depth: ColorSupport) -> 
 // No glyph or color on the map depends on where the beacon is.
 pub proof fn map_hides_the_beacon(game: Hunt, other: Hunt, chosen: Size?, depth: ColorSupport) {
   require game.differs_only_in_beacon(other)
-  claim if during_hunt(game, chosen, depth) returns first
-      and during_hunt(other, chosen, depth) returns second {
+  claim if hunt_map(game, chosen, depth) returns first
+      and hunt_map(other, chosen, depth) returns second {
     identical(first, second)
   }
 }
@@ -219,29 +219,30 @@ fn dimmed_ink(source: radio.Source?, depth: ColorSupport) -> Rgb {
 }
 
 // Shows the beacon, shades the ground that it couldn't reach, and colors each line by its verdict.
-// The selected bearing stands out, and its tag is on top. If it's an echo, its cliff has a mark of
+// The chosen bearing stands out, and its tag is on top. If it's an echo, its cliff has a mark of
 // its own, and it's traced back to the beacon.
-pub fn revealed(
+pub fn debrief_map(
   game: Hunt,
-  truth: Debrief,
-  selected: Size,
+  debrief: Debrief,
+  chosen: Size?,
   depth: ColorSupport = :true_color,
 ) -> Picture {
   woods = game.woods()
   var sheet = land(woods, gloom: 0)
-  for tile in truth.shadow {
+  for tile in debrief.shadow {
     if woods.is_walkable(tile) { shade(edit sheet, 2 * tile.x, tile.y, woods.cover(tile)) }
   }
 
   tracks(edit sheet, game)
-  for verdict in truth.verdicts {
+  for verdict in debrief.verdicts {
     dots = dots_along(verdict.bearing.line(), sheet)
     plot(edit sheet, dots, dimmed_ink(verdict.source, depth))
   }
 
-  if truth.verdicts.get(selected) is some(verdict) {
+  if chosen is some(index) {
+    verdict = debrief.verdicts[index]
     if verdict.source is some(:echo(face)) {
-      join(edit sheet, truth.beacon.center(), face.middle())
+      join(edit sheet, debrief.beacon.center(), face.middle())
     }
 
     dots = dots_along(verdict.bearing.line(), sheet)
@@ -252,17 +253,18 @@ pub fn revealed(
   }
 
   mark(edit sheet, game.position, "@ ", palette.white)
-  for index, verdict in truth.verdicts {
+  for index, verdict in debrief.verdicts {
     tag(edit sheet, verdict.bearing.from, index, verdict_ink(verdict.source), depth)
     if verdict.source is some(:echo(face)) { mark(edit sheet, face.rock, "))", palette.red) }
   }
 
-  if truth.verdicts.get(selected) is some(verdict) {
-    tag(edit sheet, verdict.bearing.from, selected, verdict_ink(verdict.source), depth)
+  if chosen is some(index) {
+    verdict = debrief.verdicts[index]
+    tag(edit sheet, verdict.bearing.from, index, verdict_ink(verdict.source), depth)
     if verdict.source is some(:echo(face)) { mark(edit sheet, face.rock, "»«", palette.amber) }
   }
 
-  mark(edit sheet, truth.beacon, "◆◆", palette.pink)
+  mark(edit sheet, debrief.beacon, "◆◆", palette.pink)
   sheet
 }
 

@@ -26,7 +26,7 @@ test "a plotted line runs unbroken to the edge of the map, the way the antenna p
   game.act(:turn(i8(notches)))
   game.act(:plot)
 
-  dots = dots_on(during_hunt(game), start)
+  dots = dots_on(hunt_map(game), start)
   angle = F64(5 * notches).to_radians()
   (east, south) = (angle.sin(), -angle.cos())
   expect dots.all(((x, y)) => (x * south - y * east).abs() <= 0.501)
@@ -45,11 +45,11 @@ test "a line stays where it was plotted when the player turns and walks away" {
   var game = hunt_from(start)
   game.act(:turn(7))
   game.act(:plot)
-  plotted = dots_on(during_hunt(game), start)
+  plotted = dots_on(hunt_map(game), start)
 
   game.act(:turn(30))
   game.act(:walk(:south))
-  expect dots_on(during_hunt(game), start).filter(((_, y)) => y < 0.0) == plotted
+  expect dots_on(hunt_map(game), start).filter(((_, y)) => y < 0.0) == plotted
 }
 
 test "the arrow beside the player is the one that's nearest to the antenna's heading" {
@@ -67,16 +67,16 @@ test "the arrow beside the player is the one that's nearest to the antenna's hea
   )
   var game = hunt_from(Tile { x: 12, y: 8 })
   game.act(:turn(i8(notches)))
-  expect Screen.of(during_hunt(game)).text_at(game.position) == "@{glyph}"
+  expect Screen.of(hunt_map(game)).text_at(game.position) == "@{glyph}"
 }
 
 expect [0, 98, 99, 100].map(index => number_tag(index)) == ["01", "99", "00", "01"]
 
-fn truth_of(game: Hunt) -> Debrief { game.debrief() else panic("the hunt is over") }
+fn debrief_of(game: Hunt) -> Debrief { game.debrief() else panic("the hunt is over") }
 
 test "the chosen line, and no other, is highlighted, and runs on a band except over rock" {
   game = after(valley, [:turn(i8(each(0..72))), :plot, :turn(30), :plot, :walk(:south)])
-  (other, sheet) = (during_hunt(game, chosen: 1), during_hunt(game, chosen: 0))
+  (other, sheet) = (hunt_map(game, chosen: 1), hunt_map(game, chosen: 0))
   expect Screen.of(sheet).dots().map(dot => (dot.x, dot.y, dot.ink))
     == Screen.of(other).dots().map(dot => (dot.x, dot.y, dot.ink))
 
@@ -123,7 +123,7 @@ fn places(dots: [ScreenDot]) -> List<(F64, F64)> { dots.map(dot => (dot.x, dot.y
 test "a line's color shows its call, and only an echo's is faint and broken" {
   (notches, chosen) = (each(0..72), each(none, some(Size(0))))
   [uncalled, called_true, echo] = [none, some(Call.true), some(Call.echo)].map(
-    call => line_dots(during_hunt(with_calls([(notches, call)]), chosen))
+    call => line_dots(hunt_map(with_calls([(notches, call)]), chosen))
   ) else panic("there are three")
   expect uncalled.all(dot => dot.ink == palette.amber.color())
   expect called_true.all(dot => dot.ink == palette.sky.color())
@@ -144,9 +144,9 @@ expect [palette.amber, palette.sky].all(
 
 test "an echo hides nothing of another line, whichever is newer or chosen" {
   (call, apart) = (each(none, some(Call.true)), each(0, 1, 2, 18))
-  alone = line_dots(during_hunt(with_calls([(7, call)])))
+  alone = line_dots(hunt_map(with_calls([(7, call)])))
   game = with_calls(each([(7, call), (apart, :echo)], [(7 + apart, :echo), (-apart, call)]))
-  both = line_dots(during_hunt(game, each(none, some(Size(0)), some(Size(1)))))
+  both = line_dots(hunt_map(game, each(none, some(Size(0)), some(Size(1)))))
   expect alone.all(
     dot => both.any(other => (other.x, other.y, other.ink) == (dot.x, dot.y, dot.ink))
   )
@@ -155,7 +155,7 @@ test "an echo hides nothing of another line, whichever is newer or chosen" {
 test "with the log open, the antenna doesn't cover a line that's just been plotted" {
   var game = after(valley, [:turn(i8(each(0, 11, 54))), :plot])
   game.call(0, :echo)
-  dots = Screen.of(during_hunt(game, chosen: 0)).dots()
+  dots = Screen.of(hunt_map(game, chosen: 0)).dots()
   expect not dots.is_empty()
   for dot in dots {
     ink = if game.woods().rocks.has(dot.tile()) { Terrain.cliff.ink } else { palette.ash }
@@ -165,8 +165,8 @@ test "with the log open, the antenna doesn't cover a line that's just been plott
 
 test "an echo's tag covers another on its tile only while it's chosen" {
   game = with_calls([(0, none), (9, :echo)])
-  expect Screen.of(during_hunt(game)).text_at(game.bearings[0].from) == "01"
-  expect Screen.of(during_hunt(game, chosen: 1)).text_at(game.bearings[0].from) == "02"
+  expect Screen.of(hunt_map(game)).text_at(game.bearings[0].from) == "01"
+  expect Screen.of(hunt_map(game, chosen: 1)).text_at(game.bearings[0].from) == "02"
 }
 
 test "two echoes along one line leave the same gaps" {
@@ -178,24 +178,25 @@ test "two echoes along one line leave the same gaps" {
     game.act(:walk(:west))
   }
 
-  expect dots_on(during_hunt(game), Tile { x: 12, y: 8 }).count(((x, _)) => 6.0 < x < 46.0) == 20
+  expect dots_on(hunt_map(game), Tile { x: 12, y: 8 }).count(((x, _)) => 6.0 < x < 46.0) == 20
 }
 
 test "the revealed map is the same whatever was called" {
   var called = with_calls([(9, :echo), (9, :true)]), uncalled = with_calls([(9, none), (9, none)])
   called.act(:give_up)
   uncalled.act(:give_up)
-  expect revealed(called, truth_of(called), 0) == revealed(uncalled, truth_of(uncalled), 0)
+  expect debrief_map(called, debrief_of(called), 0)
+    == debrief_map(uncalled, debrief_of(uncalled), 0)
 }
 
 // The dots that aren't under the beacon or an echoing cliff, which are only marked afterward.
-fn unmarked_dots(sheet: Picture, truth: Debrief) -> List<(F64, F64)> {
+fn unmarked_dots(sheet: Picture, debrief: Debrief) -> List<(F64, F64)> {
   Screen.of(sheet)
     .dots()
     .filter(dot => {
       tile = dot.tile()
-      tile != truth.beacon
-        and not truth.verdicts.any(
+      tile != debrief.beacon
+        and not debrief.verdicts.any(
           verdict => verdict.source is some(:echo(face)) and face.rock == tile
         )
     })
@@ -205,13 +206,13 @@ fn unmarked_dots(sheet: Picture, truth: Debrief) -> List<(F64, F64)> {
 test "the revealed map has each line where it was plotted" {
   plotted: List<hunt.Action> = [:turn(i8(each(0..72))), :plot]
   (before, over) = (after(valley, plotted), after(valley, plotted + [:give_up]))
-  truth = truth_of(over)
-  line = unmarked_dots(during_hunt(before), truth)
-  expect unmarked_dots(revealed(over, truth, selected: 1), truth) == line
+  debrief = debrief_of(over)
+  line = unmarked_dots(hunt_map(before), debrief)
+  expect unmarked_dots(debrief_map(over, debrief, chosen: none), debrief) == line
 
-  // Selecting it can only add the trace of an echo.
-  chosen = unmarked_dots(revealed(over, truth, selected: 0), truth)
-  if truth.verdicts[0].source is some(:echo(_)) {
+  // Choosing it can only add the trace of an echo.
+  chosen = unmarked_dots(debrief_map(over, debrief, chosen: 0), debrief)
+  if debrief.verdicts[0].source is some(:echo(_)) {
     expect line.all(dot => chosen.has(dot))
   } else {
     expect chosen == line
@@ -229,18 +230,18 @@ fn three_bearings() -> Hunt {
 }
 
 test "an echo's line and tag are red, a stray's gray and a true one's green, and brightest if chosen" {
-  (game, selected) = (three_bearings(), each(0..3))
-  sheet = revealed(game, truth_of(game), selected)
+  (game, chosen) = (three_bearings(), each(0..3))
+  sheet = debrief_map(game, debrief_of(game), chosen)
   dots = Screen.of(sheet).dots()
   for index, color in [palette.red, palette.muted, palette.green] {
     bearing = game.bearings[index]
     line = dots.filter(dot => dot.is_on_ray(middle_of(bearing.from), bearing.heading))
-    ink = if index == selected { color } else { color.blend(palette.night, 30) }
+    ink = if index == chosen { color } else { color.blend(palette.night, 30) }
     expect line.size >= 10 and line.all(dot => dot.ink == ink.color())
   }
 
   // The last two share a tile, which shows the later one unless the earlier is chosen.
-  shared = if selected == 1 { (1, '2', palette.muted) } else { (2, '3', palette.green) }
+  shared = if chosen == 1 { (1, '2', palette.muted) } else { (2, '3', palette.green) }
   for (index, glyph, color) in [(0, '1', palette.red), shared] {
     tag = Screen.of(sheet).at(game.bearings[index].from)
     expect tag.any(look => look.glyph == glyph and look.paper() == color.color())
@@ -248,15 +249,15 @@ test "an echo's line and tag are red, a stray's gray and a true one's green, and
 }
 
 test "the beacon and the echoing cliff are marked, and only a chosen echo is traced" {
-  (game, selected) = (three_bearings(), each(0..3))
-  truth = truth_of(game)
-  sheet = revealed(game, truth, selected)
-  some(:echo(face)) = truth.verdicts[0].source else panic("the first is an echo")
+  (game, chosen) = (three_bearings(), each(0..3))
+  debrief = debrief_of(game)
+  sheet = debrief_map(game, debrief, chosen)
+  some(:echo(face)) = debrief.verdicts[0].source else panic("the first is an echo")
   marked = Screen.of(sheet).glyphs_where(look => look.glyph is '◆' | ')' | '»' | '«')
-  (left, right) = if selected == 0 { ('»', '«') } else { (')', ')') }
+  (left, right) = if chosen == 0 { ('»', '«') } else { (')', ')') }
   expect marked.map(((glyph, column, row)) => (tile_at(column, row), glyph))
-    == [(face.rock, left), (face.rock, right), (truth.beacon, '◆'), (truth.beacon, '◆')]
-  expect Screen.of(sheet).dots().any(dot => dot.ink == palette.pink.color()) == (selected == 0)
+    == [(face.rock, left), (face.rock, right), (debrief.beacon, '◆'), (debrief.beacon, '◆')]
+  expect Screen.of(sheet).dots().any(dot => dot.ink == palette.pink.color()) == (chosen == 0)
 }
 
 fn brightness(color: tui.Color) -> Int {
@@ -267,8 +268,8 @@ fn brightness(color: tui.Color) -> Int {
 test "the revealed map hatches just the ground that the cliffs hide from the beacon" {
   game = after(valley, [:give_up])
   (woods, beacon) = (game.woods(), sketch.find(valley, 'B'))
-  by_day = Screen.of(during_hunt(after(valley, [])))
-  shaded = Screen.of(revealed(game, truth_of(game), 0))
+  by_day = Screen.of(hunt_map(after(valley, [])))
+  shaded = Screen.of(debrief_map(game, debrief_of(game), none))
   expect shaded.rows.map(looks => looks.size) == List.filled(woods.height, 2 * woods.width)
   for tile in woods.tiles() {
     if tile == beacon or tile == game.position { continue }
@@ -290,13 +291,13 @@ fn expect_a_trace(rock: Tile, beacon: Tile) {
   start = Tile { x: rock.x + 1, y: rock.y + 3 }
   var game = Hunt(dealer.Course { woods, start, beacon, daylight: 3600 })
   for action in [hunt.Action.turn(-2), :plot, :give_up] { game.act(action) }
-  truth = truth_of(game)
-  expect truth.verdicts[0].source == :echo(radio.Face { rock, side: :east })
+  debrief = debrief_of(game)
+  expect debrief.verdicts[0].source == :echo(radio.Face { rock, side: :east })
 
   (from, middle) = (middle_of(beacon), middle_of(rock))
   (right, up) = (middle.0 + 2.0 - from.0, from.1 - middle.1)
   (degrees, length) = (right.atan2(up).to_degrees(), right.hypot(up))
-  dots = Screen.of(revealed(game, truth, selected: 0)).dots()
+  dots = Screen.of(debrief_map(game, debrief, chosen: 0)).dots()
   for dot in dots.filter(dot => not dot.is_on_ray(middle_of(start), 350)) {
     (along, aside) = dot.against_line(from, degrees)
     expect aside <= 0.501 and 0.0 < along < length

@@ -64,7 +64,7 @@ fn Reception.loudness(self, arrival: Arrival, heading: Degrees) -> Level {
 // Of those that are equally loud, it's the one that the antenna points nearest to.
 fn Reception.loudest(self, heading: Degrees) -> Arrival? {
   claim (result is none) == @arrivals.is_empty()
-  claim if result is some(chosen) { @arrivals.has(chosen) and @none_is_louder(chosen, heading) }
+  claim if result is some(arrival) { @arrivals.has(arrival) and @none_is_louder(arrival, heading) }
 
   @arrivals.max_by(
     arrival => (@loudness(arrival, heading), -angle_between(heading, arrival.direction))
@@ -145,8 +145,8 @@ pub proof fn beacon_in_sight_is_loudest(
 
   straight = heard.arrivals[0]
   nearest_notch_hears(heard, straight)
-  if heard.loudest(heading) is some(chosen) and chosen.source is :echo(_) {
-    radio.echoes_are_weaker(straight, chosen, woods, beacon, listener)
+  if heard.loudest(heading) is some(arrival) and arrival.source is :echo(_) {
+    radio.echoes_are_weaker(straight, arrival, woods, beacon, listener)
   }
 }
 

@@ -136,12 +136,18 @@ table ground(cover: Cover) -> Str {
   :thicket  => "In a thicket"
 }
 
-// The result, and as many of the bearings as fit, scrolled to the one that's selected. If there'd
+// The result, and as many of the bearings as fit, scrolled to the one that's chosen. If there'd
 // be no room for that one, the legend is left out and a win's parts share a row.
-pub fn revealed(game: Hunt, truth: Debrief, selected: Size, seed: Int, rows: Size) -> Picture {
+pub fn debrief_panel(
+  game: Hunt,
+  debrief: Debrief,
+  chosen: Size?,
+  seed: Int,
+  rows: Size,
+) -> Picture {
   var sheet = Picture(columns, rows, palette.casing)
-  (score, is_won) = (truth.score, game.status is :found)
-  is_cramped = not truth.verdicts.is_empty() and rows < if is_won { 14 } else { 11 }
+  (score, is_won) = (debrief.score, game.status is :found)
+  is_cramped = not debrief.verdicts.is_empty() and rows < if is_won { 14 } else { 11 }
   sheet.write(1, 0, headline(game.status), if is_won { palette.green } else { palette.red })
 
   var row = 2
@@ -160,7 +166,7 @@ pub fn revealed(game: Hunt, truth: Debrief, selected: Size, seed: Int, rows: Siz
 
   entry(edit sheet, row, "Daylight", clock(game.seconds_left), palette.text)
   entry(edit sheet, row + 1, "Seed", "{seed}", palette.text)
-  tally(edit sheet, row + 2, truth.marks)
+  tally(edit sheet, row + 2, debrief.marks)
   row += 3
 
   if not is_cramped {
@@ -169,14 +175,14 @@ pub fn revealed(game: Hunt, truth: Debrief, selected: Size, seed: Int, rows: Siz
     sheet.write(4, row + 1, ")) echoing cliff", palette.red)
     for index, cover in Cover.all { map_view.shade(edit sheet, 1 + 2 * index, row + 2, cover) }
     sheet.write(8, row + 2, "radio shadow", palette.muted)
-    if not truth.verdicts.is_empty() {
+    if not debrief.verdicts.is_empty() {
       sheet.write(1, row + 3, "No. Aim  Was   Call", palette.muted)
     }
 
     row += 4
   }
 
-  list_verdicts(edit sheet, row, truth, selected)
+  if chosen is some(index) { list_verdicts(edit sheet, row, debrief, index) }
   sheet
 }
 
@@ -197,18 +203,17 @@ fn tally(edit sheet: Picture, row: Int, marks: [Mark]) {
 }
 
 // A call is beside its verdict, and its mark takes a second row, which ends under the call.
-fn list_verdicts(edit sheet: Picture, top: Int, truth: Debrief, selected: Size) {
-  if truth.verdicts.is_empty() { return }
-  heights = truth.marks.map(mark => if mark is :uncalled { 1 } else { 2 })
-  var first = selected, row = top
-  while first > 0 and heights[first - 1..=selected].sum() <= sheet.rows - top { first -= 1 }
+fn list_verdicts(edit sheet: Picture, top: Int, debrief: Debrief, chosen: Size) {
+  heights = debrief.marks.map(mark => if mark is :uncalled { 1 } else { 2 })
+  var first = chosen, row = top
+  while first > 0 and heights[first - 1..=chosen].sum() <= sheet.rows - top { first -= 1 }
 
-  for index in first..min(truth.verdicts.size, first + sheet.rows) {
-    Verdict { bearing, source } = truth.verdicts[index]
+  for index in first..min(debrief.verdicts.size, first + sheet.rows) {
+    Verdict { bearing, source } = debrief.verdicts[index]
     line = "{title(index, bearing)} {verdict_word(source)}"
     sheet.write(1, row, line, map_view.verdict_ink(source))
-    if index == selected { sheet.write(0, row, "▸", palette.white) }
-    if mark_look(truth.marks[index]) is some((words, ink)) {
+    if index == chosen { sheet.write(0, row, "▸", palette.white) }
+    if mark_look(debrief.marks[index]) is some((words, ink)) {
       sheet.write(columns - 4, row, call_word(bearing.call), palette.text)
       sheet.write(columns - words.size, row + 1, words, ink)
     }

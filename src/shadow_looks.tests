@@ -28,8 +28,8 @@ data Patch { look: Look, cover: Cover, is_in_shadow: Bool }
 // Each way that the ground looks on the revealed map, even under a line, the trail or a search. A
 // tag, the player or the beacon hides it altogether.
 fn patches(player: Player, screen: Screen) -> List<Patch> {
-  (game, truth) = (player.state.game, player.state.review?.truth else panic("the hunt is over"))
-  hidden = game.bearings.map(bearing => bearing.from) + [game.position, truth.beacon]
+  (game, debrief) = (player.state.game, player.state.debrief else panic("the hunt is over"))
+  hidden = game.bearings.map(bearing => bearing.from) + [game.position, debrief.beacon]
   var found = List<Patch>()
   for tile in game.woods().tiles() {
     if not game.woods().is_walkable(tile) or hidden.has(tile) { continue }
@@ -37,7 +37,7 @@ fn patches(player: Player, screen: Screen) -> List<Patch> {
       found.push_unique(Patch {
         look,
         cover: game.woods().cover(tile),
-        is_in_shadow: truth.shadow.has(tile),
+        is_in_shadow: debrief.shadow.has(tile),
       })
     }
   }
@@ -127,7 +127,7 @@ test "the trail doesn't make two grounds alike in shadow" {
 
 test "no shadow shows until the hunt is over" (outing: Outing) {
   var player = Player.after(outing)
-  if player.state.review is not none { return }
+  if player.state.debrief is not none { return }
   depth = each(depths)
   shut = player.screen_in(depth)
   player.state.open_log()

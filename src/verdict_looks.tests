@@ -57,9 +57,9 @@ fn cells_under(dots: [Dot]) -> Set<(Int, Int)> {
 const past_any_edge = 160
 
 // The cells in which a line is on top: the chosen line's, and another's if it has them to itself.
-fn owners(truth: Debrief, chosen: Size) -> Map<(Int, Int), Size?> {
+fn owners(debrief: Debrief, chosen: Size) -> Map<(Int, Int), Size?> {
   var found = Map<(Int, Int), Size?>()
-  lines = truth.verdicts.map(verdict => {
+  lines = debrief.verdicts.map(verdict => {
     cells_under(
       picture.ray(dot_at(verdict.bearing.from.center()), verdict.bearing.heading, past_any_edge)
     )
@@ -71,8 +71,8 @@ fn owners(truth: Debrief, chosen: Size) -> Map<(Int, Int), Size?> {
     }
   }
 
-  if truth.verdicts[chosen].source is some(:echo(face)) {
-    trace = picture.segment(dot_at(truth.beacon.center()), dot_at(face.middle()))
+  if debrief.verdicts[chosen].source is some(:echo(face)) {
+    trace = picture.segment(dot_at(debrief.beacon.center()), dot_at(face.middle()))
     for cell in cells_under(trace) { found[cell] = none }
   }
 
@@ -87,22 +87,23 @@ fn strokes(edit player: Player, depth: ColorSupport) -> List<Stroke> {
     _ = player.press(down)
     screen = player.screen_in(depth)
     screen.expect_every_line_to_show()
-    (woods, review) =
-      (player.state.game.woods(), player.state.review else panic("the hunt is over"))
-    for (column, row), owner in owners(review.truth, review.selected) {
+    woods = player.state.game.woods()
+    (some(debrief), some(chosen)) =
+      (player.state.debrief, player.state.chosen) else panic("the hunt is over")
+    for (column, row), owner in owners(debrief, chosen) {
       index = owner else continue
       tile = grid.tile_at(column.floor_div(2), row) else continue
       if not woods.has(tile) or not screen.rows[row][column].has_dots() { continue }
       found.push_unique(Stroke {
         style: screen.rows[row][column].style,
-        verdict: match review.truth.verdicts[index].source {
+        verdict: match debrief.verdicts[index].source {
           some(:true) => "true"
           some(:echo(_)) => "echo"
           none => "stray"
         },
-        is_chosen: index == review.selected,
+        is_chosen: index == chosen,
         terrain: player.terrain_at(tile),
-        is_in_shadow: woods.is_walkable(tile) and review.truth.shadow.has(tile),
+        is_in_shadow: woods.is_walkable(tile) and debrief.shadow.has(tile),
       })
     }
   }

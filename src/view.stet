@@ -2,10 +2,10 @@
 import colors { ColorSupport }
 import extra/term_ui as ui
 import extra/tui { Key, Run, Style }
-import ./app { App, Review }
+import ./app { App }
 import ./grid { Tile }
 import ./help
-import ./hunt { Action, Hunt }
+import ./hunt { Action, Debrief }
 import ./landscape { Extent }
 import ./logbook { Call }
 import ./map_view
@@ -47,12 +47,13 @@ pub fn show(edit state: App, depth: ColorSupport) {
   var size: (Size, Size) = (0, 0)
   ui.with_size((columns, rows) => {
     size = (columns, rows)
-    if state.review is not none and ui.is_pressed(:char('n')) {
+    if state.debrief is not none and ui.is_pressed(:char('n')) {
       state = state.next_forest(extent_for(columns, rows))
     }
 
-    if edit state.review is some(review) {
-      review_screen(state.game, state.seed, edit review, depth)
+    if state.debrief is some(debrief) {
+      debrief_screen(state, debrief, depth)
+      if pressed_step() is some(by) { state.move_choice(by) }
     } else if state.chosen is some(chosen) {
       log_screen(edit state, chosen, depth)
     } else {
@@ -64,7 +65,7 @@ pub fn show(edit state: App, depth: ColorSupport) {
 
   // q is next to a, so one press doesn't throw a hunt away.
   if ui.is_pressed(:char('q')) {
-    if state.review is none { state.dialog = :leaving } else { ui.quit() }
+    if state.debrief is none { state.dialog = :leaving } else { ui.quit() }
   }
 
   match state.dialog {
@@ -79,7 +80,7 @@ fn hunt_screen(edit state: App, depth: ColorSupport) {
   map_and_panel(
     game.position,
     depth,
-    () => map_view.during_hunt(game, depth: depth),
+    () => map_view.hunt_map(game, depth: depth),
     rows => panel.during_hunt(game, rows),
   )
   footer(
@@ -108,7 +109,7 @@ fn log_screen(edit state: App, chosen: Size, depth: ColorSupport) {
   map_and_panel(
     game.bearings[chosen].from,
     depth,
-    () => map_view.during_hunt(game, chosen, depth),
+    () => map_view.hunt_map(game, chosen, depth),
     rows => panel.log(game, chosen, rows),
   )
   footer(app.describe_call(game, chosen), [
@@ -136,17 +137,15 @@ fn pressed_step() -> Int? {
   if ui.is_pressed(:down) or ui.is_pressed(:char('j')) { 1 } else { none }
 }
 
-fn review_screen(game: Hunt, seed: app.Seed, edit review: Review, depth: ColorSupport) {
-  if pressed_step() is some(by) { review.move_selection(by) }
-
-  (truth, selected) = (review.truth, review.selected)
+fn debrief_screen(state: App, debrief: Debrief, depth: ColorSupport) {
+  (game, chosen) = (state.game, state.chosen)
   map_and_panel(
-    truth.beacon,
+    debrief.beacon,
     depth,
-    () => map_view.revealed(game, truth, selected, depth),
-    rows => panel.revealed(game, truth, selected, seed, rows),
+    () => map_view.debrief_map(game, debrief, chosen, depth),
+    rows => panel.debrief_panel(game, debrief, chosen, state.seed, rows),
   )
-  footer(review.explanation(), [("↑↓", "choose a bearing"), ("n", "new forest")])
+  footer(app.describe_verdict(debrief, chosen), [("↑↓", "choose a bearing"), ("n", "new forest")])
 }
 
 fn map_and_panel(
@@ -205,7 +204,7 @@ fn help_dialog(edit state: App, columns: Size, rows: Size) {
       }
 
       if ui.is_pressed(:char('q')) {
-        state.dialog = if state.review is none { :leaving } else { none }
+        state.dialog = if state.debrief is none { :leaving } else { none }
       }
     },
   )

@@ -81,7 +81,7 @@ test "nightfall reveals the beacon too" {
   expect screen.lines()[3 + 4].contains("◆◆")
 }
 
-test "a long list of bearings scrolls to the one that's selected" {
+test "a long list of bearings scrolls to the one that's chosen" {
   expect screen_after(" ".repeat(60) + up).contains("▸ 60 000° stray")
 }
 
@@ -135,7 +135,7 @@ test "any keys can be pressed, and the beacon shows only once the hunt is over" 
     player.session.send_event(events[choice % events.size])
     screen = player.press("")
     is_over = player.state.game.status is not :hunting
-    expect (player.state.review is not none) == is_over
+    expect (player.state.debrief is not none) == is_over
     if player.state.dialog is none { expect screen.contains("◆") == is_over }
   }
 }
@@ -166,7 +166,7 @@ fn apart_from_the_meter(screen: Screen, state: App) -> (Screen, Screen, List<Loo
 // Plays the same keys in the valley and in a copy whose beacon is elsewhere, until one hunt ends.
 fn expect_the_same_screens(beacon: Tile, keys: [Char]) {
   var first = Player(), second = Player()
-  second.state.game = Hunt(dealer.Course { ..sketch.course_of(valley), beacon })
+  second.state.game = hunt.Hunt(dealer.Course { ..sketch.course_of(valley), beacon })
   for key in keys {
     (one, other) = (first.press("{key}"), second.press("{key}"))
     if first.state.game.status is not :hunting or second.state.game.status is not :hunting {

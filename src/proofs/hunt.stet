@@ -97,6 +97,6 @@ pub fn a_find_scores_what_was_shown(take game: Hunt) -> Bool {
   game.act(:search)
   if game.status is not :found { return true }
 
-  truth = game.debrief() else return false
-  truth.score.total() == shown + truth.score.calls and (is_warned or truth.score.calls == 0)
+  debrief = game.debrief() else return false
+  debrief.score.total() == shown + debrief.score.calls and (is_warned or debrief.score.calls == 0)
 }
