@@ -10,6 +10,7 @@ import ./logbook { Call, Line }
 import ./palette
 import ./radio
 import ./picture { Dot, Percent, Picture, Rgb, Weight }
+import ./scheme
 
 // A tile shows one of its terrain's `looks`, and a legend shows the first. The greens are strong
 // enough not to turn gray on a terminal that has only 256 colors.
@@ -62,9 +63,9 @@ pub fn shade(edit sheet: Picture, column: Int, row: Int, cover: Cover) {
 }
 
 // The light fades over the second half of the hunt, in steps, since each one redraws every cell.
-// With 16 colors there are no darker shades, and one ground would fade into another's color.
 fn dusk(game: Hunt, depth: ColorSupport) -> Percent {
-  if depth is :ansi16 { 0 } else { max(5 - 10 * game.seconds_left / game.daylight(), 0) * 10 }
+  if not scheme.for_depth(depth).has_dusk { return 0 }
+  max(5 - 10 * game.seconds_left / game.daylight(), 0) * 10
 }
 
 fn arrow(heading: Degrees) -> Str {
@@ -78,9 +79,8 @@ fn mark(edit sheet: Picture, tile: Tile, text: Str, paper: Rgb) {
 // A bearing's number, in the two cells of a tile.
 fn number_tag(index: Size) -> Text { ((index + 1) % 100).zero_pad(2) }
 
-// With 16 colors, a gray line's ink is the cliffs' background, so its tag is a paler gray.
 fn tag(edit sheet: Picture, tile: Tile, index: Size, ink: Rgb, depth: ColorSupport) {
-  paper = if depth is :ansi16 and ink.is_gray() { palette.text } else { ink }
+  paper = if scheme.for_depth(depth).pales_gray_tags and ink.is_gray() { palette.text } else { ink }
   mark(edit sheet, tile, number_tag(index), paper)
 }
 
@@ -179,7 +179,10 @@ fn with_lines(game: Hunt, lines: [Line], chosen: Size?, depth: ColorSupport) -> 
   }
 
   if chosen is some(index) {
-    for dot in dots_as_called(lines[index], sheet) { sheet.highlight(dot, band: palette.violet) }
+    is_underlined = scheme.for_depth(depth).underlines_chosen_in_log
+    for dot in dots_as_called(lines[index], sheet) {
+      sheet.highlight(dot, palette.violet, is_underlined)
+    }
   }
 
   // The antenna would cover the start of a line that's just been plotted, so the log leaves it out.
@@ -212,10 +215,11 @@ pub table verdict_ink(source: radio.Source?) -> Rgb {
   none           => palette.muted
 }
 
-// The ink of a line that isn't chosen. With 16 colors, a dimmer green would be that of the trees.
+// The ink of a line that isn't chosen.
 fn dimmed_ink(source: radio.Source?, depth: ColorSupport) -> Rgb {
   ink = verdict_ink(source)
-  if depth is :ansi16 and source is some(:true) { ink } else { ink.blend(palette.night, 30) }
+  if source is some(:true) and not scheme.for_depth(depth).dims_true_lines { return ink }
+  ink.blend(palette.night, 30)
 }
 
 // Shows the beacon, shades the ground that it couldn't reach, and colors each line by its verdict.
@@ -247,9 +251,8 @@ pub fn debrief_map(
 
     dots = dots_along(verdict.bearing.line(), sheet)
     plot(edit sheet, dots, verdict_ink(verdict.source))
-
-    // With 16 colors, a true line or a stray is no brighter for being chosen.
-    for dot in dots { sheet.highlight(dot, is_underlined: depth is :ansi16) }
+    is_underlined = scheme.for_depth(depth).underlines_chosen_in_debrief
+    for dot in dots { sheet.highlight(dot, is_underlined: is_underlined) }
   }
 
   mark(edit sheet, game.position, "@ ", palette.white)
@@ -273,9 +276,9 @@ fn join(edit sheet: Picture, from: grid.Point, to: grid.Point) {
 }
 
 // A map that fits is centered. One that doesn't is scrolled to keep `focus` in view.
-pub fn show(sheet: Picture, focus: Tile, edit frame: Frame, has_color: Bool) {
+pub fn show(sheet: Picture, focus: Tile, edit frame: Frame, depth: ColorSupport) {
   left = offset(sheet.columns, frame.columns, 2 * focus.x + 1)
-  sheet.copy_to(edit frame, left, offset(sheet.rows, frame.rows, focus.y), has_color)
+  sheet.copy_to(edit frame, left, offset(sheet.rows, frame.rows, focus.y), depth)
 }
 
 fn offset(size: Int, room: Int, focus: Int) -> Int {

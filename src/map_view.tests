@@ -74,7 +74,7 @@ expect [0, 98, 99, 100].map(index => number_tag(index)) == ["01", "99", "00", "0
 
 fn debrief_of(game: Hunt) -> Debrief { game.debrief() else panic("the hunt is over") }
 
-test "the chosen line, and no other, is highlighted, and runs on a band except over rock" {
+test "the chosen line, and no other, runs on a band except over rock, or is underlined" {
   game = after(valley, [:turn(i8(each(0..72))), :plot, :turn(30), :plot, :walk(:south)])
   (other, sheet) = (hunt_map(game, chosen: 1), hunt_map(game, chosen: 0))
   expect Screen.of(sheet).dots().map(dot => (dot.x, dot.y, dot.ink))
@@ -85,12 +85,14 @@ test "the chosen line, and no other, is highlighted, and runs on a band except o
     .dots()
     .filter(dot => dot.is_on_ray(middle_of(bearing.from), bearing.heading))
     .map(dot => (dot.column, dot.row))
+  colorless = hunt_map(game, chosen: 0, depth: :no_color)
   for row, looks in Screen.of(sheet).rows {
     for column, look in looks {
       (is_on_line, is_rock) =
         (line.has((column, row)), game.woods().rocks.has(tile_at(column, row)))
       expect (look.paper() == palette.violet.color()) == (is_on_line and not is_rock)
-      expect sheet.cell(column, row)?.is_highlighted == is_on_line
+      expect look.style.underline == (is_on_line and is_rock)
+      expect colorless.cell(column, row)?.is_underlined == is_on_line
     }
   }
 

@@ -1,4 +1,5 @@
 // A sheet of terminal cells to draw on, in layers, before it's copied to the screen.
+import colors { ColorSupport }
 import extra/tui { Frame, Style }
 import ./compass { Degrees }
 
@@ -25,27 +26,28 @@ pub fn Rgb.color(self) -> tui.Color { :rgb(@red, @green, @blue) }
 // How a line's dots look on a terminal with no colors.
 pub type Weight = faint | plain | heavy
 
-// The last five fields keep cells apart where colors can't.
+// The last four fields keep cells apart where colors can't.
 pub data Cell {
   glyph: Char = ' ',
   ink: Rgb,
   paper: Rgb,
-  is_solid: Bool = false,        // in reverse video
-  is_highlighted: Bool = false,  // underlined, with no color
-  is_underlined: Bool = false,   // underlined, even in color
-  is_shaded: Bool = false,       // dim
+  is_solid: Bool = false,  // in reverse video
+  is_underlined: Bool = false,
+  is_shaded: Bool = false,  // dim
   weight: Weight = :plain,
 }
 
-fn Cell.style(self, has_color: Bool) -> Style {
+fn has_color(depth: ColorSupport) -> Bool { depth is :ansi16 | :ansi256 | :true_color }
+
+fn Cell.style(self, depth: ColorSupport) -> Style {
   (front, back) = if @is_solid { (@paper, @ink) } else { (@ink, @paper) }
   Style {
     color: front.color(),
     background: back.color(),
     reverse: @is_solid,
-    bold: not has_color and @weight is :heavy,
-    dim: not has_color and not @is_solid and (@is_shaded or @weight is :faint),
-    underline: @is_underlined or (@is_highlighted and not has_color),
+    bold: not has_color(depth) and @weight is :heavy,
+    dim: not has_color(depth) and not @is_solid and (@is_shaded or @weight is :faint),
+    underline: @is_underlined,
   }
 }
 
@@ -125,7 +127,6 @@ fn thickened(glyph: Char) -> Char {
 // cover a solid cell, so that's always underlined.
 pub fn Picture.highlight(edit self, dot: Dot, band: Rgb? = none, is_underlined: Bool = false) {
   edit cell = @cell_under(dot) else return
-  cell.is_highlighted = true
   cell.is_underlined = is_underlined or cell.is_solid
   if not cell.is_solid and band is some(paper) { cell.paper = paper }
 }
@@ -158,17 +159,17 @@ pub fn segment(from: Dot, to: Dot) -> List<Dot> {
 fn whole_dots(length: F64) -> Int { length.floor().to_int() else panic("a length is finite") }
 
 // Puts the top left corner at this cell of the frame, which may be outside it.
-pub fn Picture.copy_to(self, edit frame: Frame, left: Int, top: Int, has_color: Bool) {
+pub fn Picture.copy_to(self, edit frame: Frame, left: Int, top: Int, depth: ColorSupport) {
   for row in max(0, -top)..min(@rows, frame.rows - top) {
     for column in max(0, -left)..min(@columns, frame.columns - left) {
       cell = @cells[row * @columns + column]
-      glyph = if cell.weight is :heavy and not has_color {
+      glyph = if cell.weight is :heavy and not has_color(depth) {
         thickened(cell.glyph)
       } else {
         cell.glyph
       }
 
-      frame.put(left + column, top + row, "{glyph}", cell.style(has_color))
+      frame.put(left + column, top + row, "{glyph}", cell.style(depth))
     }
   }
 }

@@ -53,7 +53,7 @@ pub fn Screen.on_terminal(frame: Frame, depth: ColorSupport) -> Screen {
 // A screen that shows just this picture, in full color.
 pub fn Screen.of(sheet: Picture) -> Screen {
   var frame = Frame.new((sheet.columns, sheet.rows))
-  sheet.copy_to(edit frame, 0, 0, has_color: true)
+  sheet.copy_to(edit frame, 0, 0, :true_color)
   Screen(frame)
 }
 

@@ -154,11 +154,10 @@ fn map_and_panel(
   draw_map: fn() -> Picture,
   draw_panel: fn(Size) -> Picture,
 ) {
-  has_color = depth is :ansi16 | :ansi256 | :true_color
   ui.row(() => {
-    ui.canvas((edit frame) => map_view.show(draw_map(), focus, edit frame, has_color))
+    ui.canvas((edit frame) => map_view.show(draw_map(), focus, edit frame, depth))
     ui.canvas(width: :fixed(panel.columns), (edit frame) => {
-      draw_panel(frame.rows).copy_to(edit frame, 0, 0, has_color)
+      draw_panel(frame.rows).copy_to(edit frame, 0, 0, depth)
     })
   })
 }
