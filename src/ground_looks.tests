@@ -1,7 +1,7 @@
 // How the ground and the cliffs look as the light fades, above all with 16 colors.
 import extra/tui { Color }
+import ./chart { Terrain }
 import ./grid { Tile }
-import ./map_view { Terrain }
 import ./player { Outing, Player }
 import ./readback { Look, Screen, depths }
 import ./seed_zero { to_the_clearing }

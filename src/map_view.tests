@@ -1,4 +1,5 @@
 import ./dealer
+import ./forest { Forest }
 import ./readback { Screen, ScreenDot, tile_at }
 import ./sketch { after, valley }
 
@@ -69,8 +70,6 @@ test "the arrow beside the player is the one that's nearest to the antenna's hea
   game.act(:turn(i8(notches)))
   expect Screen.of(hunt_map(game)).text_at(game.position) == "@{glyph}"
 }
-
-expect [0, 98, 99, 100].map(index => number_tag(index)) == ["01", "99", "00", "01"]
 
 fn debrief_of(game: Hunt) -> Debrief { game.debrief() else panic("the hunt is over") }
 
@@ -160,7 +159,7 @@ test "with the log open, the antenna doesn't cover a line that's just been plott
   dots = Screen.of(hunt_map(game, chosen: 0)).dots()
   expect not dots.is_empty()
   for dot in dots {
-    ink = if game.woods().rocks.has(dot.tile()) { Terrain.cliff.ink } else { palette.ash }
+    ink = if game.woods().rocks.has(dot.tile()) { chart.Terrain.cliff.ink } else { palette.ash }
     expect dot.ink == ink.color()
   }
 }

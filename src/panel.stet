@@ -1,12 +1,13 @@
 // The instruments beside the map: the daylight, the antenna's dial, the meter, what a find would
 // score and a legend. The log takes their place while it's open, and the result once the hunt is
 // over.
+import ./chart { Terrain }
 import ./compass { Degrees }
 import ./effort
 import ./forest { Cover }
 import ./hunt { Debrief, Hunt, Verdict }
 import ./logbook { Bearing, Call, Readings }
-import ./map_view { Terrain }
+import ./map_view
 import ./meter
 import ./palette
 import ./radio
@@ -43,7 +44,7 @@ pub fn during_hunt(game: Hunt, rows: Size) -> Picture {
 
   find_now(edit sheet, 17, game)
   for index, cover in Cover.all {
-    legend(edit sheet, 18 + index, map_view.terrain_under(cover), "{effort.walking(cover)}s")
+    legend(edit sheet, 18 + index, chart.terrain_under(cover), "{effort.walking(cover)}s")
   }
 
   legend(edit sheet, 21, :cliff, "echoes")
@@ -173,7 +174,7 @@ pub fn debrief_panel(
     sheet.write(1, row, "◆◆ the beacon", palette.pink)
     sheet.write(1, row + 1, "»«", palette.amber)
     sheet.write(4, row + 1, ")) echoing cliff", palette.red)
-    for index, cover in Cover.all { map_view.shade(edit sheet, 1 + 2 * index, row + 2, cover) }
+    for index, cover in Cover.all { chart.shade(edit sheet, 1 + 2 * index, row + 2, cover) }
     sheet.write(8, row + 2, "radio shadow", palette.muted)
     if not debrief.verdicts.is_empty() {
       sheet.write(1, row + 3, "No. Aim  Was   Call", palette.muted)

@@ -123,14 +123,6 @@ fn thickened(glyph: Char) -> Char {
   braille(halves.filter(half => (half & dots_in(glyph)) != 0).sum())
 }
 
-// Picks out the cell that holds this dot, and leaves what's drawn there as it is. A band doesn't
-// cover a solid cell, so that's always underlined.
-pub fn Picture.highlight(edit self, dot: Dot, band: Rgb? = none, is_underlined: Bool = false) {
-  edit cell = @cell_under(dot) else return
-  cell.is_underlined = is_underlined or cell.is_solid
-  if not cell.is_solid and band is some(paper) { cell.paper = paper }
-}
-
 // The dots of an unbroken line that's about `length` dots long. It starts at the top left corner of
 // `from`, since the middle of a tile is where four dots meet.
 pub fn ray(from: Dot, heading: Degrees, length: Int) -> List<Dot> {

@@ -3,10 +3,10 @@ import colors { ColorSupport }
 import extra/term_ui as ui
 import extra/tui
 import ./app { App }
+import ./chart { Terrain }
 import ./grid { Side, Tile }
 import ./hunt { Hunt }
 import ./logbook { Call }
-import ./map_view { Terrain }
 import ./readback { Screen }
 import ./sketch
 import ./view

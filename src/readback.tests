@@ -1,8 +1,8 @@
 // Reads the screen back, so that a test sees what a player would.
 import colors { ColorSupport }
 import extra/tui { Color, Frame, Style }
+import ./chart { Terrain }
 import ./grid { Tile }
-import ./map_view { Terrain }
 import ./picture { Picture }
 
 pub const depths: List<ColorSupport> = [:true_color, :ansi256, :ansi16, :no_color]

@@ -10,7 +10,7 @@ pub data Scheme {
   underlines_chosen_in_debrief: Bool = false,
 }
 
-pub fn for_depth(depth: ColorSupport) -> Scheme {
+pub fn Scheme.new(depth: ColorSupport) -> Scheme {
   match depth {
     :true_color | :ansi256 => Scheme {}
     :ansi16 => Scheme {

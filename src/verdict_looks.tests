@@ -1,9 +1,9 @@
 // How the revealed map's lines show their verdicts, and which one is chosen.
 import colors { ColorSupport }
 import extra/tui { Style }
+import ./chart { Terrain }
 import ./grid { Point, Tile }
 import ./hunt { Debrief }
-import ./map_view { Terrain }
 import ./picture { Dot }
 import ./player { Outing, Player, down }
 import ./readback { Look, Screen, depths }
