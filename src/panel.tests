@@ -2,6 +2,8 @@ import extra/tui
 import ./dealer
 import ./forest { Forest }
 import ./grid { Tile }
+import ./hunt_panel
+import ./log_panel
 import ./readback { Screen, ScreenDot }
 import ./sketch { after }
 
@@ -12,7 +14,7 @@ const hub = (20.0, 30.0)
 const field = "a.........B\n..........."
 const silent = "a....#....B\n.....#....."
 
-fn dots_of(game: Hunt) -> List<ScreenDot> { Screen.of(during_hunt(game, 22)).dots() }
+fn dots_of(game: Hunt) -> List<ScreenDot> { Screen.of(hunt_panel.draw(game, 22)).dots() }
 
 fn places_of(game: Hunt) -> List<(F64, F64)> { dots_of(game).map(dot => (dot.x, dot.y)) }
 
@@ -50,7 +52,7 @@ fn expect_a_true_dial(game: Hunt) {
 }
 
 test "the dial is labeled with north up and east to the right" {
-  labels = Screen.of(during_hunt(after(field, []), 22))
+  labels = Screen.of(hunt_panel.draw(after(field, []), 22))
     .glyphs_where(look => look.glyph is 'A'..='Z')
     .filter(((_, _, row)) => row is 2..=11)
   expect labels == [('N', 10, 2), ('W', 0, 7), ('E', 19, 7)]
@@ -106,8 +108,8 @@ fn dial_of(sheet: Picture) -> List<(F64, F64, tui.Color)> {
 test "the log shows the whole dial just as it was at the plot, with 17 rows or more" {
   plotted: List<hunt.Action> = [:turn(9), :turn(i8(each(3, 9, 40))), :plot]
   later = plotted + [:turn(3), :walk(:south)] + List<hunt.Action>.filled(each(0, 20), :plot)
-  expect dial_of(log(after(field, later), 0, each(17, 22, 50)))
-    == dial_of(during_hunt(after(field, plotted), 22))
+  expect dial_of(log_panel.draw(after(field, later), 0, each(17, 22, 50)))
+    == dial_of(hunt_panel.draw(after(field, plotted), 22))
 }
 
 test "nothing is written over the top or the foot of the dial" {
@@ -117,8 +119,8 @@ test "nothing is written over the top or the foot of the dial" {
   var alone = Picture(columns, 22, palette.casing)
   dial(edit alone, 3, game.heading, game.readings())
   rows = each(17..=23)
-  expect dial_of(during_hunt(game, rows)) == dial_of(alone)
-  expect dial_of(log(game, 0, rows)) == dial_of(alone)
+  expect dial_of(hunt_panel.draw(game, rows)) == dial_of(alone)
+  expect dial_of(log_panel.draw(game, 0, rows)) == dial_of(alone)
 }
 
 fn dots_on_dial(swept: List<(Degrees, meter.Level)>) -> Int {

@@ -3,10 +3,13 @@ import colors { ColorSupport }
 import extra/term_ui as ui
 import extra/tui { Key, Run, Style }
 import ./app { App }
+import ./debrief_panel
 import ./grid { Tile }
 import ./help
 import ./hunt { Action, Debrief }
+import ./hunt_panel
 import ./landscape { Extent }
+import ./log_panel
 import ./logbook { Call }
 import ./map_view
 import ./panel
@@ -81,7 +84,7 @@ fn hunt_screen(edit state: App, depth: ColorSupport) {
     game.position,
     depth,
     () => map_view.hunt_map(game, depth: depth),
-    rows => panel.during_hunt(game, rows),
+    rows => hunt_panel.draw(game, rows),
   )
   footer(
     state.notice,
@@ -110,7 +113,7 @@ fn log_screen(edit state: App, chosen: Size, depth: ColorSupport) {
     game.bearings[chosen].from,
     depth,
     () => map_view.hunt_map(game, chosen, depth),
-    rows => panel.log(game, chosen, rows),
+    rows => log_panel.draw(game, chosen, rows),
   )
   footer(app.describe_call(game, chosen), [
     ("↑↓", "choose"),
@@ -143,7 +146,7 @@ fn debrief_screen(state: App, debrief: Debrief, depth: ColorSupport) {
     debrief.beacon,
     depth,
     () => map_view.debrief_map(game, debrief, chosen, depth),
-    rows => panel.debrief_panel(game, debrief, chosen, state.seed, rows),
+    rows => debrief_panel.draw(game, debrief, chosen, state.seed, rows),
   )
   footer(app.describe_verdict(debrief, chosen), [("↑↓", "choose a bearing"), ("n", "new forest")])
 }
