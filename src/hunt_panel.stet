@@ -4,41 +4,21 @@ import ./compass
 import ./effort
 import ./forest { Cover }
 import ./hunt { Hunt }
+import ./logbook { Readings }
 import ./meter
 import ./palette
-import ./panel
+import ./panel { entry }
 import ./picture { Picture }
 
 // The score and the legend come last, since a short terminal cuts them off. If the dial would push
 // any of the meter off too, the meter goes above it.
 pub fn draw(game: Hunt, rows: Size) -> Picture {
-  var sheet = Picture(panel.columns, rows, palette.casing)
-  panel.daylight(edit sheet, game)
-
   readings = game.readings()
-  (dial_top, meter_top) = if rows >= 17 { (3, 12) } else { (8, 2) }
-  panel.dial(edit sheet, dial_top, game.heading, readings)
-  panel.entry(edit sheet, meter_top, "Antenna", compass.label(game.heading), palette.white)
-
-  needle = if readings.now == meter.full_scale { palette.red } else { palette.green }
-  panel.entry(edit sheet, meter_top + 1, "Signal", "{readings.now}", needle)
-  panel.bar(edit sheet, meter_top + 2, readings.now, meter.full_scale, needle)
-  loudest = readings.swept.map(((_, level)) => level).max() else readings.now
-  panel.entry(edit sheet, meter_top + 3, "Best so far", "{loudest}", palette.text)
-  sheet.write(
-    1,
-    meter_top + 4,
-    conditions(readings.now, game.woods().cover(game.position)),
-    palette.text,
-  )
-
-  panel.find_now(edit sheet, 17, game)
-  for index, cover in Cover.all {
-    legend(edit sheet, 18 + index, chart.terrain_under(cover), "{effort.walking(cover)}s")
-  }
-
-  legend(edit sheet, 21, :cliff, "echoes")
-  sheet
+  daylight = panel.daylight(game)
+  (dial, gauges) = (panel.dial(game.heading, readings), meter_gauges(game, readings))
+  has_room = daylight.rows + dial.rows + gauges.rows <= rows
+  (upper, lower) = if has_room { (dial, gauges) } else { (gauges, dial) }
+  panel.fill(rows, [daylight, upper, lower, panel.find_now(game), legend()])
 }
 
 // The panel gives away nothing about the beacon except the meter's readings, now and in the log.
@@ -50,6 +30,18 @@ pub proof fn panel_hides_the_beacon(game: Hunt, other: Hunt, rows: Size) {
   }
 }
 
+fn meter_gauges(game: Hunt, readings: Readings) -> Picture {
+  ink = if readings.now == meter.full_scale { palette.red } else { palette.green }
+  loudest = readings.swept.map(((_, level)) => level).max() else readings.now
+  panel.stack([
+    entry("Antenna", compass.label(game.heading), palette.white),
+    entry("Signal", "{readings.now}", ink),
+    panel.bar(readings.now, meter.full_scale, ink),
+    entry("Best so far", "{loudest}", palette.text),
+    panel.label(conditions(readings.now, game.woods().cover(game.position)), palette.text),
+  ])
+}
+
 table conditions(level: meter.Level, cover: Cover) -> Str {
   0   | _         => "Silent: in shadow"
   100 | _         => "Pinned: very close"
@@ -58,7 +50,21 @@ table conditions(level: meter.Level, cover: Cover) -> Str {
   _   | :thicket  => "Thicket: smeared"
 }
 
-fn legend(edit sheet: Picture, row: Int, terrain: Terrain, note: Str) {
-  panel.entry(edit sheet, row, "   {terrain.name}", note, palette.muted)
-  sheet.write(1, row, terrain.looks[0], terrain.ink, terrain.paper, is_solid: terrain is :cliff)
+fn legend() -> Picture {
+  grounds =
+    Cover.all.map(cover => legend_row(chart.terrain_under(cover), "{effort.walking(cover)}s"))
+  panel.stack(grounds + [legend_row(:cliff, "echoes")])
+}
+
+fn legend_row(terrain: Terrain, note: Str) -> Picture {
+  var row = entry("   {terrain.name}", note, palette.muted)
+  row.write(
+    panel.margin,
+    0,
+    terrain.looks[0],
+    terrain.ink,
+    terrain.paper,
+    is_solid: terrain is :cliff,
+  )
+  row
 }

@@ -116,17 +116,14 @@ test "nothing is written over the top or the foot of the dial" {
   // The needle points north or south, and so reaches the dial's first row or its last.
   game =
     after(field, [hunt.Action.turn(each(0, 36))] + List.filled(each(1, 2, 20), hunt.Action.plot))
-  var alone = Picture(columns, 22, palette.casing)
-  dial(edit alone, 3, game.heading, game.readings())
+  alone = dial(game.heading, game.readings())
   rows = each(17..=23)
   expect dial_of(hunt_panel.draw(game, rows)) == dial_of(alone)
   expect dial_of(log_panel.draw(game, 0, rows)) == dial_of(alone)
 }
 
 fn dots_on_dial(swept: List<(Degrees, meter.Level)>) -> Int {
-  var sheet = Picture(columns, 22, palette.casing)
-  dial(edit sheet, 3, 45, Readings { now: 0, swept })
-  Screen.of(sheet).dots().size
+  Screen.of(dial(45, Readings { now: 0, swept })).dots().size
 }
 
 test "every reading's spoke is its share of a pinned meter's, to within a dot" {

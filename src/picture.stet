@@ -84,6 +84,16 @@ pub fn Picture.write(
   }
 }
 
+// Covers the rows from `top` down with a picture that's just as wide, as far as there are any.
+pub fn Picture.paste(edit self, top: Size, other: Picture) {
+  require other.columns == @columns
+
+  start = top * @columns
+  for index in start..min(start + other.cells.size, @cells.size) {
+    @cells[index] = other.cells[index - start]
+  }
+}
+
 // Shifts a cell's background toward `color`.
 pub fn Picture.tint(edit self, column: Int, row: Int, color: Rgb, share: Percent) {
   edit cell = @cell(column, row) else return
