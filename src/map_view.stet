@@ -12,9 +12,13 @@ import ./picture { Dot, Percent, Picture, Rgb, Weight }
 import ./scheme { Scheme }
 
 // The bearing that's chosen in the log runs on a colored band, and its tag is on top of the others.
-// This reads only the bearings' lines, since their readings depend on where the beacon is.
 pub fn hunt_map(game: Hunt, chosen: Size? = none, depth: ColorSupport = :true_color) -> Picture {
-  (lines, scheme) = (game.lines(), Scheme(depth))
+  from_lines(game, game.lines(), chosen, Scheme(depth))
+}
+
+// This never reads the bearings themselves, whose readings depend on where the beacon is.
+// `map_hides_the_beacon` relies on that.
+fn from_lines(game: Hunt, lines: [Line], chosen: Size?, scheme: Scheme) -> Picture {
   var map = Chart(game.woods(), if scheme.has_dusk { dusk(game) } else { 0 }, scheme)
   tracks(edit map, game)
 
