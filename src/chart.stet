@@ -40,6 +40,7 @@ pub type Chart {
 // The bare land.
 pub fn Chart.new(woods: Forest, gloom: Percent, scheme: Scheme) -> Chart {
   var sheet = Picture(2 * woods.width, woods.height, palette.night), found = List<Terrain>()
+  found.reserve(woods.width * woods.height)
   for tile in woods.tiles() {
     terrain = terrain_at(woods, tile)
     look = terrain.looks[Int(splitmix.mix(u64(woods.number_of(tile))) % 4)]
@@ -100,8 +101,9 @@ fn Chart.terrain_under(self, dot: Dot) -> Terrain? {
 
 // A line runs to the edge of the map, since the player can't know how far off its source is.
 pub fn Chart.dots_along(self, from: Tile, heading: Degrees) -> List<Dot> {
-  past_any_edge = 2 * @sheet.columns + 4 * @sheet.rows
-  picture.ray(dot_at(from.center()), heading, past_any_edge)
+  (across, down) = (2 * @sheet.columns, 4 * @sheet.rows)
+  diagonal = (across * across + down * down).isqrt()
+  picture.ray(dot_at(from.center()), heading, diagonal)
 }
 
 pub fn Chart.plot(edit self, dots: [Dot], ink: Rgb, weight: Weight? = none) {
