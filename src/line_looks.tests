@@ -76,10 +76,7 @@ test "every cell of the chosen line stands out, even if it runs only over rock" 
 
 fn expect_a_look_for_each_call(edit player: Player, depth: colors.ColorSupport) {
   var seen = List<List<Look>>()
-  for key in ["u", "t", "e"] {
-    _ = player.press(key)
-    seen.push_unique(player.screen_in(depth).line_cells())
-  }
+  for key in ["u", "t", "e"] { seen.push_unique(player.screen_in(depth, key).line_cells()) }
 
   expect seen.size == 3
 }

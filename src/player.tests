@@ -74,6 +74,7 @@ pub fn Player.play(edit self, keys: Str) -> Screen {
   @press(keys.replace(" ", "").replace("_", " ").replace("!", "\r"))
 }
 
-pub fn Player.screen_in(edit self, depth: ColorSupport) -> Screen {
-  Screen.on_terminal(@frame_after("", depth), depth)
+// What a terminal with only these colors shows, once any keys are typed.
+pub fn Player.screen_in(edit self, depth: ColorSupport, keys: Str = "") -> Screen {
+  Screen.on_terminal(@frame_after(keys, depth), depth)
 }
