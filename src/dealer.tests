@@ -64,7 +64,8 @@ test "in every forest, clearings are less often in shadow than trees and thicket
   expect_open_ground_to_help(deal(seed, usual).course)
 }
 
-test "seeds 33 and 94, whose clearings were more often in shadow than their trees, are dealt anew" {
+test "a forest whose clearings are more often in shadow than its trees is passed over" {
+  // Each of these seeds draws such a forest first, and it passes the dealer's other checks.
   expect_open_ground_to_help(deal(each(33, 94), usual).course)
 }
 

@@ -366,7 +366,7 @@ fn judge(bearing: Bearing, woods: Forest, beacon: Tile) -> Verdict {
   }
 }
 
-// A line that's called true meets a beacon that was in sight. One that's called an echo points
+// A line that's judged true meets a beacon that was in sight. One that's judged an echo points
 // at a real cliff, which was in sight of both the beacon and the player.
 spec fn is_truthful(verdict: Verdict, woods: Forest, beacon: Tile) -> Bool {
   from = verdict.bearing.from.center()

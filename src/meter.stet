@@ -81,7 +81,8 @@ pub fn Reception.level(self, heading: Degrees) -> Level {
   through_antenna(arrival, @cover, heading)
 }
 
-// What a bearing at this heading is a bearing on, or none if it points at no signal.
+// What a bearing at this heading is a bearing on. It's none for a stray, where there's no signal or
+// the loudest at this heading comes from too far off the line, even if a quieter one lies along it.
 pub fn Reception.source_along(self, heading: Degrees) -> Source? {
   claim if result is some(source) {
     any arrival in @arrivals {

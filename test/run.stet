@@ -1,6 +1,8 @@
 // Types into the built program, PROGRAM, on a terminal of its own, and checks what it draws.
 //
-// Whole screens are tested with a ui.Session, in src/view.tests.
+// It guards what only the built program shows: that it starts, takes keys and quits on a terminal,
+// from a small window up to the largest forest with a full log. The tests in src/ check the screens
+// in detail, with no terminal.
 import exec
 import net
 import settings
