@@ -82,10 +82,10 @@ you which are right, and so it says "± calls" while any call counts.
 that no rock is in the way.
 
 **These rules are proved.**
-- **The meter.** You hear every signal that can come straight from the beacon or by one bounce off a
-  real rock, and no other. The meter is pinned just as said above, and reads 0 just when there's no
-  signal. Elsewhere, its loudest heading is within 20° of a signal, which is the beacon's own if the
-  beacon is in sight.
+- **The meter.** Each signal comes straight from the beacon or by one bounce off a real rock, and
+  passes through no rock. None that could reach you is left out. The meter is pinned just as said
+  above, and reads 0 just when there's no signal. Elsewhere, its loudest heading is within 20° of a
+  signal, which is the beacon's own if the beacon is in sight.
 - **Open ground.** Where there's a signal and the meter isn't pinned, a clearing's peak is louder
   than leaves would give on that tile. That it's sharper is proved only with the beacon in sight.
 - **The hunt.** Each action uses just the daylight in the table, or all that's left. You walk a tile
@@ -95,7 +95,8 @@ that no rock is in the way.
   plus the calls' points, which are 0 unless "± calls" is due.
 - **The verdicts.** A true bearing points within 20° of a beacon that was in sight, or was plotted
   on its tile. An echo points within 20° of a rock in sight of both you and the beacon. A stray had
-  no signal, or its loudest came from more than 20° away. The shadows are just what rock hides.
+  no signal, or the loudest at its heading came from more than 20° away. The shadows are just the
+  tiles that rock hides from the beacon.
 - **The hidden beacon.** Its place and the verdicts are given out only once the hunt is over. Until
   then, the map doesn't depend on where it is, and the panel and the log do only by the readings.
 
@@ -114,7 +115,8 @@ end before anything is drawn.
 - Tests check the meter's actual numbers, and that the signal fades with distance.
 - They press the keys and read back what's drawn: that lines and the dial run the way the antenna
   pointed, that the panels show what was worked out, and that the help can be read down to 40 by 9.
-- They check that lines, cliffs and shadows can be told apart in full color, 256 colors, 16 and
-  none, and that the whole screen, with its notices and dialogs, gives nothing away.
+- They check that each call's line, the cliffs and the shadows have their own looks in full color,
+  256 colors, 16 and none, and that in color a revealed line shows its verdict. They also check that
+  during a hunt the whole screen, with its notices and dialogs, gives nothing away.
 - They check that some forest passes the dealer's checks, and that the beacon is a good way off. A
   simulated player with only the map and the meter wins at least 30 of 40 hunts at 80 by 24.
